@@ -1,0 +1,14 @@
+# Notes
+
+## Open questions about the spec
+- **How many dimensions has a point?** The spec doesn't say. Points have x, y and a z that defaults to 0, and distances are Euclidean.
+- **How large is "rounding"?** It's taken as 1e-13 of the widest side of the box around both paths. A leash that's too short by less than that may be accepted. One that's long enough is never refused.
+- **How large may an integer point be?** Each coordinate is within ±10^18, so that every squared distance fits in an i128.
+
+## Rules that must always hold
+1. A pairing starts at both beginnings, finishes at both ends, skips no point and never moves backward on either path.
+2. If my leash is accepted, I get a pairing that respects it, up to rounding.
+3. A leash that's long enough is never refused.
+4. The true distance lies between the bounds, and they're no further apart than the precision that I asked for.
+5. In vertex-only mode, integer points give the exact squared distance: the pairing achieves it, and no pairing does better.
+6. The leash is nowhere tauter than at the spot that I'm shown.
