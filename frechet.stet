@@ -12,23 +12,36 @@ import ./grid/table
 pub type GridPoint = grid_point.GridPoint
 pub type Coordinate = grid_point.Coordinate
 
+pub type GridPair = table.GridPair
+pub type GridPairing = table.GridPairing
+
 // Says which of the two paths is meant.
 pub type Walker = person | dog
 
-pub type InputError = empty_path(Walker)
+pub type InputError = empty_path(Walker) | bad_leash
 
 InputError is Shown {
   fn text(self) -> Text {
     match self {
       :empty_path(walker) => "the {walker.name}'s path has no points"
+      :bad_leash => "the leash has to be a number that's 0 or more"
     }
   }
 }
 
-// Returns the exact squared distance in vertex-only mode, where the two hop from point to point.
-pub fn grid_distance(person: [GridPoint], dog: [GridPoint]) -> i128 fails InputError {
+// Vertex-only mode for integer points, where the two hop from point to point. Returns the best
+// pairing, whose `squared_leash()` is the exact squared distance.
+pub fn grid_distance(person: [GridPoint], dog: [GridPoint]) -> GridPairing fails InputError {
   check_not_empty(person.size, dog.size)
-  table.squared_distance(person, dog)
+  table.closest_pairing(person, dog)
+}
+
+// Like `grid_distance`, but returns none if the squared distance is more than `squared_leash`.
+pub fn grid_within(person: [GridPoint], dog: [GridPoint], squared_leash: i128) -> GridPairing?
+    fails InputError {
+  check_not_empty(person.size, dog.size)
+  if squared_leash < 0 { fail :bad_leash }
+  table.pair_within(person, dog, squared_leash)
 }
 
 fn check_not_empty(person_size: Size, dog_size: Size) fails InputError {

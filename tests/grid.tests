@@ -1,4 +1,4 @@
-import frechet { Coordinate, GridPoint }
+import frechet { Coordinate, GridPair, GridPairing, GridPoint }
 import random
 
 fn path(points: [(Coordinate, Coordinate)]) -> List<GridPoint> {
@@ -23,7 +23,28 @@ fn plain_distance(person: [GridPoint], dog: [GridPoint]) -> i128 {
 }
 
 fn expect_plain_answer(person: [GridPoint], dog: [GridPoint]) {
-  expect frechet.grid_distance(person, dog) == plain_distance(person, dog)
+  distance = plain_distance(person, dog)
+  pairing = frechet.grid_distance(person, dog)
+  expect pairing.squared_leash() == distance
+  expect frechet.grid_within(person, dog, distance) == pairing
+  expect distance == 0 or frechet.grid_within(person, dog, distance - 1) is none
+
+  pairs = hops(pairing)
+  expect pairs.first() == (0, 0) and pairs.last() == (person.size - 1, dog.size - 1)
+  for k in 1..pairs.size {
+    expect (pairs[k].0 - pairs[k - 1].0, pairs[k].1 - pairs[k - 1].1) is (0, 1) | (1, 0) | (1, 1)
+  }
+
+  for pair in pairing.pairs {
+    expect pair.squared_gap == plain_gap(person[pair.person], dog[pair.dog])
+    expect pair.squared_gap <= distance
+  }
+
+  expect pairing.pairs.first_where(pair => pair.squared_gap == distance) == pairing.tautest
+}
+
+fn hops(pairing: GridPairing) -> List<(Int, Int)> {
+  pairing.pairs.map(pair => (Int(pair.person), Int(pair.dog)))
 }
 
 fn wander(edit rng: random.Rng, size: Int) -> List<GridPoint> {
@@ -36,21 +57,37 @@ fn wander(edit rng: random.Rng, size: Int) -> List<GridPoint> {
 }
 
 test "only the points count, and not the segments between them" {
-  expect frechet.grid_distance(path([(0, 0), (8, 0)]), path([(0, 1), (3, 1), (8, 1)])) == 10
+  pairing = frechet.grid_distance(path([(0, 0), (8, 0)]), path([(0, 1), (3, 1), (8, 1)]))
+  expect hops(pairing) == [(0, 0), (0, 1), (1, 2)]
+  expect pairing.tautest == GridPair { person: 0, dog: 1, squared_gap: 10 }
 }
 
 test "direction matters" {
   there = path([(0, 0), (5, 0), (10, 0)])
-  expect frechet.grid_distance(there, there) == 0
-  expect frechet.grid_distance(there, there.reversed()) == 100
+  expect frechet.grid_distance(there, there).squared_leash() == 0
+  expect frechet.grid_distance(there, there.reversed()).squared_leash() == 100
 }
 
 test "the answer is exact where a float would round" {
   far = 1_000_000_000_000_000_000
   corner = GridPoint { x: far, y: far, z: far }
   opposite = GridPoint { x: -far, y: -far, z: 1 - far }
-  expect frechet.grid_distance([corner], [corner, opposite, corner])
+  expect frechet.grid_distance([corner], [corner, opposite, corner]).squared_leash()
     == 11_999_999_999_999_999_996_000_000_000_000_000_001
+}
+
+test "the leash is slack past a lesser detour" {
+  person = List.filled_by(200, x => GridPoint { x, y: 0 })
+  var dog = copy person
+  dog[20].y = 50
+  dog[150].y = 30
+  expect hops(frechet.grid_distance(person, dog)) == List.filled_by(200, i => (Int(i), Int(i)))
+}
+
+test "any leash from 0 up gets a verdict" {
+  dot = path([(0, 0)])
+  expect frechet.grid_within(dot, dot, each(0, i128.max_value())) is not none
+  expect frechet.grid_within(dot, dot, -1) fails :bad_leash
 }
 
 test "an empty path is refused" {
