@@ -32,6 +32,11 @@ InputError is Shown {
 // Vertex-only mode for integer points, where the two hop from point to point. Returns the best
 // pairing, whose `squared_leash()` is the exact squared distance.
 pub fn grid_distance(person: [GridPoint], dog: [GridPoint]) -> GridPairing fails InputError {
+  claim never panics
+  claim terminates
+  claim fails == (person.is_empty() or dog.is_empty())
+  claim if succeeds { result.is_best(person, dog) }
+
   check_not_empty(person.size, dog.size)
   table.closest_pairing(person, dog)
 }

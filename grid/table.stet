@@ -3,7 +3,9 @@
 //
 // Only costs below a cap are worked out, so paths that stay close fill just a narrow band.
 
-import ./point { GridPoint, max_squared_gap, squared_gap }
+part proofs/table
+
+import ./point { GridPoint, exact_gap, max_squared_gap, squared_gap }
 
 // The index of a point on each path, and the square of the distance between those points.
 pub data GridPair { person: Size, dog: Size, squared_gap: i128 }
@@ -15,6 +17,50 @@ pub data GridPairing { pairs: List<GridPair>, tautest: GridPair }
 // The square of the leash that this pairing needs.
 pub fn GridPairing.squared_leash(self) -> i128 { @tautest.squared_gap }
 
+// The pairs lead from both beginnings to both ends by single hops, and their gaps are the true
+// ones.
+pub spec fn is_pairing(person: [GridPoint], dog: [GridPoint], pairs: [GridPair]) -> Bool {
+  pairs.size > 0
+    and pairs[0].person == 0
+    and pairs[0].dog == 0
+    and pairs[pairs.size - 1].person == person.size - 1
+    and pairs[pairs.size - 1].dog == dog.size - 1
+    and (every pair in pairs { is_measured(person, dog, pair) })
+    and every k in 1..pairs.size { is_hop(pairs[k - 1], pairs[k]) }
+}
+
+pub spec fn is_measured(person: [GridPoint], dog: [GridPoint], pair: GridPair) -> Bool {
+  pair.person < person.size
+    and pair.dog < dog.size
+    and pair.squared_gap == exact_gap(person[pair.person], dog[pair.dog])
+}
+
+pub spec fn is_hop(from: GridPair, to: GridPair) -> Bool {
+  0 <= to.person - from.person <= 1
+    and 0 <= to.dog - from.dog <= 1
+    and to.person + to.dog > from.person + from.dog
+}
+
+// However the two hop along, they're at least this far apart at some point.
+pub spec fn every_pairing_needs(person: [GridPoint], dog: [GridPoint], squared_leash: Int) -> Bool {
+  every pairs: List<GridPair> {
+    if is_pairing(person, dog, pairs) {
+      any pair in pairs { pair.squared_gap >= squared_leash }
+    }
+  }
+}
+
+// It's a pairing, the leash is nowhere tauter than at `tautest`, and no other pairing does better.
+pub spec fn GridPairing.is_best(self, person: [GridPoint], dog: [GridPoint]) -> Bool {
+  is_pairing(person, dog, @pairs)
+    and @pairs.has(@tautest)
+    and @tautest.squared_gap == @squared_leash()
+    and (every pair in @pairs { pair.squared_gap <= @squared_leash() })
+    and every_pairing_needs(person, dog, @squared_leash())
+}
+
+type Cap = i128 where 1 <= it <= max_squared_gap + 1
+
 // The costs in row `index`, from the column `first` on. Every other column costs the cap or more.
 type Row { index: Int, first: Int, costs: List<i128> }
 
@@ -23,39 +69,71 @@ fn Row.before_start() -> Row { Row { index: -1, first: -1, costs: [0] } }
 
 fn Row.end(self) -> Int { @first + @costs.size }
 
-fn Row.cost(self, column: Int, cap: i128) -> i128 {
+fn Row.cost(self, column: Int, cap: Cap) -> i128 {
   if @first <= column < @end() { @costs[column - @first] } else { cap }
 }
 
 // Returns the row for the person's next point.
-fn Row.next(self, person_at: GridPoint, dog: [GridPoint], cap: i128) -> Row {
+fn Row.next(self, person: [GridPoint], dog: [GridPoint], cap: Cap) -> Row {
+  proved require @is_right(person, dog, cap), @index + 1 < person.size
+  claim result.index == @index + 1 and result.is_right(person, dog, cap)
+
+  person_at = person[@index + 1]
   start = max(@first, 0)
+  proof stays_capped(person, dog, @index + 1, 0, start, cap)
   var row = Row { index: @index + 1, first: start, costs: [] }, cost = cap
   for column in start..dog.size {
-    if cost == cap and column > @end() { break }
+    invariant row.index == @index + 1 and row.first >= 0 and row.first + row.costs.size == column
+    invariant cost == min(least(person, dog, @index + 1, column - 1), cap)
+    invariant every j in -1..column {
+      row.exact_cost(j, cap) == min(least(person, dog, @index + 1, j), cap)
+    }
+
+    if cost == cap and column > @end() {
+      proof stays_capped(person, dog, @index + 1, column, dog.size, cap)
+      break
+    }
+
     before = min(cost, min(@cost(column - 1, cap), @cost(column, cap)))
     cost = min(max(before, squared_gap(person_at, dog[column])), cap)
     if cost == cap and row.costs.is_empty() { row.first += 1 } else { row.costs.push(cost) }
   }
 
-  while row.costs.last() == cap { _ = row.costs.pop() }
+  while row.costs.last() == cap {
+    invariant row.index == @index + 1 and row.is_right(person, dog, cap)
+
+    _ = row.costs.pop()
+  }
+
   row
 }
 
 // Returns the pairing with the shortest leash, unless the square of that is over the limit.
 pub fn pair_within(person: [GridPoint], dog: [GridPoint], squared_leash: i128) -> GridPairing? {
   require person.size > 0, dog.size > 0, squared_leash >= 0
+  claim match result {
+    some(pairing) => pairing.is_best(person, dog) and pairing.squared_leash() <= squared_leash
+    none => every_pairing_needs(person, dog, squared_leash + 1) and squared_leash < max_squared_gap
+  }
 
-  cap = min(squared_leash, max_squared_gap) + 1
+  proof none_is_closer(person, dog)
+  proof is_reachable(person, dog, person.size - 1, dog.size - 1)
+  cap: Cap = min(squared_leash, max_squared_gap) + 1
 
   // The whole table may not fit in memory. So only one row in each stride is kept, and the others
   // are worked out again on the way back.
   stride = person.size.isqrt()
   var row = Row.before_start(), kept = List<Row>()
-  for index, point in person {
+  for index in 0..person.size {
+    invariant row.index == index - 1 and row.is_right(person, dog, cap)
+    invariant are_kept(kept, person, dog, cap, index - 1) and (index == 0) == kept.is_empty()
+
     if index % stride == 0 { kept.push(row) }
-    row = row.next(point, dog, cap)
-    if row.costs.is_empty() { return none }
+    row = row.next(person, dog, cap)
+    if row.costs.is_empty() {
+      proof blocks_the_rest(person, dog, index, person.size - 1, cap)
+      return none
+    }
   }
 
   if row.cost(dog.size - 1, cap) == cap { return none }
@@ -69,27 +147,48 @@ pub fn pair_within(person: [GridPoint], dog: [GridPoint], squared_leash: i128) -
 // never much wider than it has to be.
 pub fn closest_pairing(person: [GridPoint], dog: [GridPoint]) -> GridPairing {
   require person.size > 0, dog.size > 0
+  claim result.is_best(person, dog)
 
   at_ends = squared_gap(person[person.size - 1], dog[dog.size - 1])
   var squared_leash = max(squared_gap(person[0], dog[0]), at_ends)
   loop {
+    invariant 0 <= squared_leash <= 4 * max_squared_gap
+    decreases 4 * max_squared_gap - squared_leash
+
     if pair_within(person, dog, squared_leash) is some(pairing) { return pairing }
     squared_leash = 4 * squared_leash + 1
   }
 }
 
 // Follows the cheapest cells from the last one to the first, and returns them in walking order.
-fn trace_back(person: [GridPoint], dog: [GridPoint], kept: [Row], cap: i128) -> List<GridPair> {
+fn trace_back(person: [GridPoint], dog: [GridPoint], kept: [Row], cap: Cap) -> List<GridPair> {
+  proved require dog.size > 0, kept.size > 0, are_kept(kept, person, dog, cap, person.size - 1)
+  spec distance = least(person, dog, person.size - 1, dog.size - 1)
+  proved require distance < cap
+  claim is_pairing(person, dog, result)
+  claim every pair in result { pair.squared_gap <= distance }
+
   var at = pair_at(person, dog, person.size - 1, dog.size - 1)
   var pairs: List<GridPair> = [at]
-  for kept_row in reverse kept {
+  for k, kept_row in reverse kept {
+    invariant is_way_back(person, dog, pairs) and at == pairs[pairs.size - 1]
+    invariant if k == 0 { at.person + at.dog == 0 } else { at.person > kept[k - 1].index }
+
     first = kept_row.index + 1
     var rows: List<Row> = [kept_row]
-    for point in person[first..at.person + 1] {
-      rows.push(rows[rows.size - 1].next(point, dog, cap))
+    for index in first..at.person + 1 {
+      invariant rows.size == index - first + 1
+      invariant every r, row in rows {
+        row.index == first + r - 1 and row.is_right(person, dog, cap)
+      }
+
+      rows.push(rows[rows.size - 1].next(person, dog, cap))
     }
 
     while at.person >= first and at.person + at.dog > 0 {
+      invariant is_way_back(person, dog, pairs) and at == pairs[pairs.size - 1]
+      invariant first - 1 <= at.person < first + rows.size - 1
+
       at = step_back(person, dog, rows[at.person - first], rows[at.person - first + 1], at, cap)
       pairs.push(at)
     }
@@ -106,8 +205,15 @@ fn step_back(
   above: Row,
   row: Row,
   at: GridPair,
-  cap: i128,
+  cap: Cap,
 ) -> GridPair {
+  proved require is_measured(person, dog, at), at.person + at.dog > 0
+  proved require least(person, dog, at.person, at.dog) < cap
+  proved require above.index == at.person - 1, above.is_right(person, dog, cap)
+  proved require row.index == at.person, row.is_right(person, dog, cap)
+  claim is_measured(person, dog, result) and is_hop(result, at)
+  claim least(person, dog, result.person, result.dog) <= least(person, dog, at.person, at.dog)
+
   (i, j) = (at.person, at.dog)
   if i == 0 { return pair_at(person, dog, 0, j - 1) }
   if j == 0 { return pair_at(person, dog, i - 1, 0) }
