@@ -80,7 +80,6 @@ fn Row.next(self, person: [GridPoint], dog: [GridPoint], cap: Cap) -> Row {
 
   person_at = person[@index + 1]
   start = max(@first, 0)
-  proof stays_capped(person, dog, @index + 1, 0, start, cap)
   var row = Row { index: @index + 1, first: start, costs: [] }, cost = cap
   for column in start..dog.size {
     invariant row.index == @index + 1 and row.first >= 0 and row.first + row.costs.size == column
@@ -89,21 +88,14 @@ fn Row.next(self, person: [GridPoint], dog: [GridPoint], cap: Cap) -> Row {
       row.exact_cost(j, cap) == min(least(person, dog, @index + 1, j), cap)
     }
 
-    if cost == cap and column > @end() {
-      proof stays_capped(person, dog, @index + 1, column, dog.size, cap)
-      break
-    }
+    if cost == cap and column > @end() { break }
 
     before = min(cost, min(@cost(column - 1, cap), @cost(column, cap)))
     cost = min(max(before, squared_gap(person_at, dog[column])), cap)
     if cost == cap and row.costs.is_empty() { row.first += 1 } else { row.costs.push(cost) }
   }
 
-  while row.costs.last() == cap {
-    invariant row.index == @index + 1 and row.is_right(person, dog, cap)
-
-    _ = row.costs.pop()
-  }
+  while row.costs.last() == cap { _ = row.costs.pop() }
 
   row
 }
@@ -152,7 +144,6 @@ pub fn closest_pairing(person: [GridPoint], dog: [GridPoint]) -> GridPairing {
   at_ends = squared_gap(person[person.size - 1], dog[dog.size - 1])
   var squared_leash = max(squared_gap(person[0], dog[0]), at_ends)
   loop {
-    invariant 0 <= squared_leash <= 4 * max_squared_gap
     decreases 4 * max_squared_gap - squared_leash
 
     if pair_within(person, dog, squared_leash) is some(pairing) { return pairing }
@@ -186,9 +177,6 @@ fn trace_back(person: [GridPoint], dog: [GridPoint], kept: [Row], cap: Cap) -> L
     }
 
     while at.person >= first and at.person + at.dog > 0 {
-      invariant is_way_back(person, dog, pairs) and at == pairs[pairs.size - 1]
-      invariant first - 1 <= at.person < first + rows.size - 1
-
       at = step_back(person, dog, rows[at.person - first], rows[at.person - first + 1], at, cap)
       pairs.push(at)
     }

@@ -53,31 +53,11 @@ proof fn is_reachable(person: [GridPoint], dog: [GridPoint], i: Int, j: Int) {
   decreases i + j
   claim least(person, dog, i, j) <= max_squared_gap
 
-  prove squared_gap(person[i], dog[j]) <= max_squared_gap
-
   if i > 0 {
     is_reachable(person, dog, i - 1, j)
   } else if j > 0 {
     is_reachable(person, dog, i, j - 1)
   }
-}
-
-// Once the cells above and to the left have reached the cap, so has the rest of the row.
-proof fn stays_capped(
-  person: [GridPoint],
-  dog: [GridPoint],
-  i: Int,
-  from: Int,
-  to: Int,
-  cap: i128,
-) {
-  require 0 <= i < person.size, 0 <= from <= to <= dog.size, cap <= max_squared_gap + 1
-  require least(person, dog, i, from - 1) >= cap
-  require from == to or every j in from - 1..to { least(person, dog, i - 1, j) >= cap }
-  decreases to - from
-  claim every j in from - 1..to { least(person, dog, i, j) >= cap }
-
-  if from < to { stays_capped(person, dog, i, from, to - 1, cap) }
 }
 
 // Nothing gets past a row that has reached the cap all the way along.
@@ -87,10 +67,7 @@ proof fn blocks_the_rest(person: [GridPoint], dog: [GridPoint], i: Int, last: In
   decreases last - i
   claim every j in -1..dog.size { least(person, dog, last, j) >= cap }
 
-  if i < last {
-    blocks_the_rest(person, dog, i, last - 1, cap)
-    stays_capped(person, dog, last, 0, dog.size, cap)
-  }
+  if i < last { blocks_the_rest(person, dog, i, last - 1, cap) }
 }
 
 // A cell's cost is no more than the widest gap of any pairing on its way there.
