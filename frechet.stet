@@ -7,6 +7,21 @@ pub module
 
 import ./grid/point as grid_point
 import ./grid/table
+import ./pairing
+import ./space/scene { Scene }
+import ./vertices
+
+pub type Length = pairing.Length
+
+pub type Fraction = pairing.Fraction
+
+// Beyond this, the distance between two points might not fit in an F64.
+pub const max_coordinate = 1e307
+
+pub type Point = pairing.Point
+pub type Position = pairing.Position
+pub type Pair = pairing.Pair
+pub type Pairing = pairing.Pairing
 
 // A point with integer coordinates, each within ±10^18. Leave out z for a point in the plane.
 pub type GridPoint = grid_point.GridPoint
@@ -18,19 +33,40 @@ pub type GridPairing = table.GridPairing
 // Says which of the two paths is meant.
 pub type Walker = person | dog
 
-pub type InputError = empty_path(Walker) | bad_leash
+pub type InputError = empty_path(Walker) | bad_point(Walker, Size) | bad_leash
 
 InputError is Shown {
   fn text(self) -> Text {
     match self {
       :empty_path(walker) => "the {walker.name}'s path has no points"
+      :bad_point(walker, index) =>
+        "point {index} of the {walker.name}'s path needs coordinates within ±{max_coordinate}"
       :bad_leash => "the leash has to be a number that's 0 or more"
     }
   }
 }
 
-// Vertex-only mode for integer points, where the two hop from point to point. Returns the best
-// pairing, whose `squared_leash()` is the exact squared distance.
+// Returns the most that rounding can add to or take from a length that's worked out for these
+// paths. It's 1e-13 of the widest side of the box around them both.
+pub fn rounding(person: [Point], dog: [Point]) -> F64 fails InputError {
+  checked_scene(person, dog).rounding()
+}
+
+// Vertex-only mode, where the two hop from point to point. Returns the best pairing, whose
+// `leash()` is the distance, up to rounding.
+pub fn vertex_distance(person: [Point], dog: [Point]) -> Pairing fails InputError {
+  vertices.closest_pairing(person, dog, checked_scene(person, dog))
+}
+
+// Like `vertex_distance`, but returns none if the leash is too short.
+pub fn vertex_within(person: [Point], dog: [Point], leash: F64) -> Pairing? fails InputError {
+  scene = checked_scene(person, dog)
+  check_leash(leash)
+  vertices.pair_within(person, dog, scene, leash)
+}
+
+// Vertex-only mode for integer points. Returns the best pairing, whose `squared_leash()` is the
+// exact squared distance.
 pub fn grid_distance(person: [GridPoint], dog: [GridPoint]) -> GridPairing fails InputError {
   claim never panics
   claim terminates
@@ -47,6 +83,22 @@ pub fn grid_within(person: [GridPoint], dog: [GridPoint], squared_leash: i128) -
   check_not_empty(person.size, dog.size)
   if squared_leash < 0 { fail :bad_leash }
   table.pair_within(person, dog, squared_leash)
+}
+
+fn checked_scene(person: [Point], dog: [Point]) -> Scene fails InputError {
+  check_not_empty(person.size, dog.size)
+  if person.find_where(is_out_of_range) is some(index) { fail :bad_point(:person, index) }
+  if dog.find_where(is_out_of_range) is some(index) { fail :bad_point(:dog, index) }
+  Scene(person, dog)
+}
+
+// A NaN is out of range too.
+fn is_out_of_range(point: Point) -> Bool {
+  not [point.x, point.y, point.z].all(coordinate => coordinate.abs() <= max_coordinate)
+}
+
+fn check_leash(leash: F64) fails InputError {
+  if leash.is_nan() or leash < 0.0 { fail :bad_leash }
 }
 
 fn check_not_empty(person_size: Size, dog_size: Size) fails InputError {

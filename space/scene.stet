@@ -1,0 +1,58 @@
+// Moves both paths to the origin and scales them to fit a unit cube. Then squares neither overflow
+// nor vanish, and rounding depends on the size of the paths and not on where they are.
+
+import vectors { Vec3, vec3 }
+import ../pairing { Point, offset }
+
+pub type Vector = Vec3<F64>
+
+// No two points in a scene are this far apart.
+pub const longest_leash = 2.0
+
+// The rounding that callers are told to expect, as a share of the scene's extent.
+const promised_rounding = 1e-13
+
+// A search adds this share of the extent to its leash, so that rounding can't make it refuse one
+// that works. Its errors come to about 30 epsilons. Twice the padding is well within the promise.
+const padding_share = 64.0 * F64.epsilon()
+
+pub type Scene {
+  pub readonly person: List<Vector>,
+  pub readonly dog: List<Vector>,
+  extent: F64,    // The widest side of the box around both paths, in the scene's units.
+  exponent: Int,  // One of the scene's units is 2^exponent of the caller's.
+}
+
+pub fn Scene.new(person: [Point], dog: [Point]) -> Scene {
+  origin = person[0]
+  var low = vec3(0.0, 0.0, 0.0), high = low
+  for path in [person, dog] {
+    for point in path {
+      low = low.min(offset(origin, point))
+      high = high.max(offset(origin, point))
+    }
+  }
+
+  // Below the smallest normal float, rounding stops shrinking with the numbers.
+  sides = high - low
+  (extent, exponent) = max(max(sides.x, sides.y), max(sides.z, F64.smallest_normal())).frexp()
+
+  Scene {
+    person: scaled(person, origin, exponent),
+    dog: scaled(dog, origin, exponent),
+    extent,
+    exponent,
+  }
+}
+
+fn scaled(path: [Point], origin: Point, exponent: Int) -> List<Vector> {
+  path.map(point => offset(origin, point).map(side => side.ldexp(-exponent)))
+}
+
+// Converts a caller's leash to the one to search with, in the scene's units.
+pub fn Scene.padded(self, leash: F64) -> F64 {
+  min(leash.ldexp(-@exponent) + padding_share * @extent, longest_leash)
+}
+
+// In the caller's units.
+pub fn Scene.rounding(self) -> F64 { (promised_rounding * @extent).ldexp(@exponent) }

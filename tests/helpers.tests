@@ -1,0 +1,56 @@
+import frechet { Pairing, Point, Position }
+import random
+
+pub fn path(points: [(F64, F64)]) -> List<Point> { points.map(((x, y)) => Point { x, y }) }
+
+// A path on a small lattice, where ties, repeated points and straight runs are common.
+pub fn lattice_path(edit rng: random.Rng, max_size: Int) -> List<Point> {
+  (height, depth) = (rng.between(0, 4), rng.between(0, 1))
+  List.filled_by(rng.between(1, max_size), _ => Point {
+    x: F64(rng.between(0, 6)),
+    y: F64(rng.between(0, height)),
+    z: F64(rng.between(0, depth)),
+  })
+}
+
+pub fn plain_gap(a: Point, b: Point) -> F64 { (a.x - b.x).hypot(a.y - b.y).hypot(a.z - b.z) }
+
+// Checks all that a pairing promises, apart from how long its leash is.
+pub fn expect_sound(person: [Point], dog: [Point], pairing: Pairing) {
+  expect_forward_walk(person, pairing.pairs.map(pair => pair.person))
+  expect_forward_walk(dog, pairing.pairs.map(pair => pair.dog))
+
+  rounding = frechet.rounding(person, dog)
+  for pair in pairing.pairs {
+    gap = plain_gap(locate(person, pair.person, dog[0]), locate(dog, pair.dog, dog[0]))
+    expect (pair.gap - gap).abs() <= rounding / 10.0
+    expect pair.gap <= pairing.leash()
+  }
+
+  expect pairing.pairs.first_where(pair => pair.gap == pairing.leash()) == pairing.tautest
+}
+
+fn expect_forward_walk(points: [Point], walk: [Position]) {
+  places = walk.map(position => (Int(position.vertex), F64(position.fraction)))
+  expect places.first() == (0, 0.0) and places.last() == (points.size - 1, 0.0)
+  for k in 1..places.size {
+    expect places[k - 1] <= places[k] <= (places[k - 1].0 + 1, 0.0)
+  }
+
+  zero = Point { x: 0.0, y: 0.0 }
+  for position in walk {
+    expect position.fraction < 1.0
+    expect position.point == locate(points, position, zero)
+  }
+}
+
+// Returns a position's coordinates, as seen from an origin.
+fn locate(points: [Point], position: Position, origin: Point) -> Point {
+  (from, share) = (points[position.vertex], position.fraction)
+  to = if share == 0.0 { from } else { points[position.vertex + 1] }
+  Point {
+    x: from.x - origin.x + (to.x - from.x) * share,
+    y: from.y - origin.y + (to.y - from.y) * share,
+    z: from.z - origin.z + (to.z - from.z) * share,
+  }
+}

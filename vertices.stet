@@ -1,0 +1,32 @@
+// Vertex-only mode for float points. They're put on an integer grid that's much finer than a
+// float's own rounding, and paired by the exact search.
+
+import ./grid/point { GridPoint }
+import ./grid/table { GridPairing }
+import ./pairing { Pairing, Point, at_vertex, pair_of, pairing_of }
+import ./space/scene { Scene, Vector }
+
+// A scene's coordinates are within ±1, and 2^59 is the largest power of two that's a Coordinate.
+const grid_bits = 59
+
+pub fn closest_pairing(person: [Point], dog: [Point], scene: Scene) -> Pairing {
+  measure(person, dog, table.closest_pairing(snap(scene.person), snap(scene.dog)))
+}
+
+pub fn pair_within(person: [Point], dog: [Point], scene: Scene, leash: F64) -> Pairing? {
+  steps = i128(to_steps(scene.padded(leash)))
+  hops = try table.pair_within(snap(scene.person), snap(scene.dog), steps * steps)
+  measure(person, dog, hops)
+}
+
+fn snap(path: [Vector]) -> List<GridPoint> {
+  path.map(point => GridPoint { x: to_steps(point.x), y: to_steps(point.y), z: to_steps(point.z) })
+}
+
+fn to_steps(length: F64) -> Int {
+  length.ldexp(grid_bits).round().to_int() else panic("a scene's lengths are at most 2")
+}
+
+fn measure(person: [Point], dog: [Point], hops: GridPairing) -> Pairing {
+  pairing_of(hops.pairs.map(hop => pair_of(at_vertex(person, hop.person), at_vertex(dog, hop.dog))))
+}
