@@ -1,0 +1,83 @@
+// The map of which positions are close enough, and the search for a forward route through it.
+//
+// The map has a cell for each segment of the person's and each of the dog's. The part of a cell
+// that's within the leash is convex, so only its edges matter. The search takes the person's
+// vertices in order, and visits just the cells that can be reached.
+
+import ./scene { Scene }
+import ./segment { segment_at, segment_count }
+
+// A run of the dog's segments that can be reached. The first can be reached from the fraction `low`
+// on, and the others from their starts, in each case for as far as the leash goes.
+data Stretch { first: Size, low: F64, last: Size }
+
+fn Stretch.low_on(self, segment: Size) -> F64? {
+  if segment == @first { @low } else if @first < segment <= @last { 0.0 } else { none }
+}
+
+// Everywhere that the dog can be when the person is at one vertex, in order.
+pub type Row { pub readonly vertex: Size, stretches: List<Stretch> }
+
+fn Row.add(edit self, stretch: Stretch) {
+  if edit @stretches.last() is some(before)
+      and before.last + 1 == stretch.first
+      and stretch.low == 0.0 {
+    before.last = stretch.last
+  } else {
+    @stretches.push(stretch)
+  }
+}
+
+// Returns the row for the person's next vertex.
+pub fn Row.next(self, scene: Scene, squared_leash: F64) -> Row {
+  walked = segment_at(scene.person, @vertex)
+  var row = Row { vertex: @vertex + 1, stretches: [] }
+  var column = 0, ahead = 0  // `ahead` is the first stretch that doesn't end before `column`.
+
+  // How early on `walked` the person can be when the dog starts the segment `column`.
+  var person_low: F64? = none
+
+  while column < segment_count(scene.dog) {
+    while ahead < @stretches.size and @stretches[ahead].last < column { ahead += 1 }
+    stretch = @stretches.get(ahead)
+    if person_low is none { column = max(column, stretch?.first else break) }
+
+    // Someone who starts a segment in this cell can go to any part of it that's close enough.
+    dog_low = stretch?.low_on(column)
+    dog_from = if person_low is none { dog_low } else { 0.0 }
+    person_from = if dog_low is none { person_low } else { 0.0 }
+
+    run = segment_at(scene.dog, column)
+    if dog_from is some(from) and run.first_near(walked.end, squared_leash, from) is some(low) {
+      row.add(Stretch { first: column, low, last: column })
+    }
+
+    person_low = if person_from is some(from) {
+      walked.first_near(run.end, squared_leash, from)
+    } else {
+      none
+    }
+
+    column += 1
+  }
+
+  row
+}
+
+// Says whether a forward route leads from both beginnings to both ends.
+pub fn is_long_enough(scene: Scene, leash: F64) -> Bool {
+  squared_leash = scene.padded(leash) * scene.padded(leash)
+  (last_row, last_column) = (segment_count(scene.person) - 1, segment_count(scene.dog) - 1)
+  at_start = segment_at(scene.dog, 0).span_near(scene.person[0], squared_leash)
+  at_end = segment_at(scene.dog, last_column)
+    .span_near(segment_at(scene.person, last_row).end, squared_leash)
+  if at_start?.low != 0.0 or at_end?.high != 1.0 { return false }
+
+  var row = Row { vertex: 0, stretches: [Stretch { first: 0, low: 0.0, last: 0 }] }
+  for _ in 0..=last_row {
+    row = row.next(scene, squared_leash)
+    if row.stretches.is_empty() { return false }
+  }
+
+  row.stretches.last()?.last == last_column
+}

@@ -1,0 +1,50 @@
+// The geometry of one segment and one point.
+
+import ./scene { Vector }
+
+// A segment whose squared length is less than this is treated as a point, since dividing by it
+// could overflow. In a scene's units, that's far below the rounding.
+const negligible = 1e-60
+
+pub data Segment { start: Vector, end: Vector }
+
+// A part of a segment, as fractions of its length.
+pub data Span { low: F64, high: F64 }
+
+const whole = Span { low: 0.0, high: 1.0 }
+
+// A path of one point has one segment, of no length.
+pub fn segment_count(path: [Vector]) -> Size { max(path.size - 1, 1) }
+
+pub fn segment_at(path: [Vector], index: Size) -> Segment {
+  Segment { start: path[index], end: path[min(index + 1, path.size - 1)] }
+}
+
+// Returns the part of the segment that the leash reaches from a point.
+pub fn Segment.span_near(self, point: Vector, squared_leash: F64) -> Span? {
+  from_start = point - @start
+  starts_near = from_start.length_squared() <= squared_leash
+  if starts_near and (point - @end).length_squared() <= squared_leash { return whole }
+
+  step = @end - @start
+  squared_length = step.length_squared()
+  if squared_length < negligible {
+    return if starts_near { whole } else { none }
+  }
+
+  // This goes by the foot of the perpendicular. The quadratic formula would lose half the digits
+  // of a leash that's much shorter than the segment.
+  foot = from_start.dot(step) / squared_length
+  spare = squared_leash - (from_start - step * foot).length_squared()
+  if spare < 0.0 { return none }
+
+  half = (spare / squared_length).sqrt()
+  span = Span { low: max(foot - half, 0.0), high: min(foot + half, 1.0) }
+  if span.low <= span.high { span } else { none }
+}
+
+// Returns the first fraction that the leash reaches from a point, without going back past `from`.
+pub fn Segment.first_near(self, point: Vector, squared_leash: F64, from: F64) -> F64? {
+  span = try @span_near(point, squared_leash)
+  if from <= span.high { max(from, span.low) } else { none }
+}
