@@ -5,6 +5,7 @@
 
 pub module
 
+import ./continuous
 import ./grid/point as grid_point
 import ./grid/table
 import ./pairing
@@ -44,6 +45,13 @@ InputError is Shown {
       :bad_leash => "the leash has to be a number that's 0 or more"
     }
   }
+}
+
+// Returns a pairing that respects the leash up to rounding, or none if the leash is too short.
+pub fn within(person: [Point], dog: [Point], leash: F64) -> Pairing? fails InputError {
+  scene = checked_scene(person, dog)
+  check_leash(leash)
+  continuous.pair_within(person, dog, scene, leash)
 }
 
 // Returns the most that rounding can add to or take from a length that's worked out for these

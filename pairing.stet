@@ -31,9 +31,27 @@ pub fn at_vertex(path: [Point], vertex: Size) -> Position {
   Position { vertex, fraction: 0.0, point: path[vertex] }
 }
 
-pub fn pair_of(person: Position, dog: Position) -> Pair {
-  gap = offset(person.point, dog.point)
+// The end of a segment is given as the vertex that's there, so each place has one spelling.
+pub fn on_segment(path: [Point], segment: Size, fraction: Fraction) -> Position {
+  if fraction == 0.0 or path.size == 1 { return at_vertex(path, segment) }
+  if fraction == 1.0 { return at_vertex(path, segment + 1) }
+
+  (start, along) = (path[segment], offset(path[segment], path[segment + 1]) * fraction)
+  point = Point { x: start.x + along.x, y: start.y + along.y, z: start.z + along.z }
+  Position { vertex: segment, fraction, point }
+}
+
+// The gap isn't taken from the positions' points, which are rounded coarsely far from the origin.
+pub fn pair_of(person_path: [Point], dog_path: [Point], person: Position, dog: Position) -> Pair {
+  gap = offset(person_path[person.vertex], dog_path[dog.vertex])
+    + past_vertex(dog_path, dog)
+    - past_vertex(person_path, person)
   Pair { person, dog, gap: gap.x.hypot(gap.y).hypot(gap.z) }
+}
+
+fn past_vertex(path: [Point], position: Position) -> Vec3<F64> {
+  if position.fraction == 0.0 { return Vec3.zero() }
+  offset(path[position.vertex], path[position.vertex + 1]) * position.fraction
 }
 
 pub fn offset(from: Point, to: Point) -> Vec3<F64> {

@@ -28,5 +28,7 @@ fn to_steps(length: F64) -> Int {
 }
 
 fn measure(person: [Point], dog: [Point], hops: GridPairing) -> Pairing {
-  pairing_of(hops.pairs.map(hop => pair_of(at_vertex(person, hop.person), at_vertex(dog, hop.dog))))
+  pairing_of(hops.pairs.map(hop => {
+    pair_of(person, dog, at_vertex(person, hop.person), at_vertex(dog, hop.dog))
+  }))
 }

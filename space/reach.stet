@@ -18,6 +18,11 @@ fn Stretch.low_on(self, segment: Size) -> F64? {
 // Everywhere that the dog can be when the person is at one vertex, in order.
 pub type Row { pub readonly vertex: Size, stretches: List<Stretch> }
 
+// Returns the first fraction of one of the dog's segments that can be reached.
+pub fn Row.low_on(self, segment: Size) -> F64? {
+  @stretches.get(@stretches.partition_point(stretch => stretch.last < segment))?.low_on(segment)
+}
+
 fn Row.add(edit self, stretch: Stretch) {
   if edit @stretches.last() is some(before)
       and before.last + 1 == stretch.first
@@ -64,20 +69,29 @@ pub fn Row.next(self, scene: Scene, squared_leash: F64) -> Row {
   row
 }
 
-// Says whether a forward route leads from both beginnings to both ends.
-pub fn is_long_enough(scene: Scene, leash: F64) -> Bool {
-  squared_leash = scene.padded(leash) * scene.padded(leash)
-  (last_row, last_column) = (segment_count(scene.person) - 1, segment_count(scene.dog) - 1)
-  at_start = segment_at(scene.dog, 0).span_near(scene.person[0], squared_leash)
-  at_end = segment_at(scene.dog, last_column)
-    .span_near(segment_at(scene.person, last_row).end, squared_leash)
-  if at_start?.low != 0.0 or at_end?.high != 1.0 { return false }
+// What a search leaves behind when it gets through. The whole map may not fit in memory, so only
+// one row in each stride is kept, and the others can be worked out again from those.
+pub type Reach { pub readonly squared_leash: F64, pub readonly kept: List<Row> }
 
+// Returns none unless a forward route leads from both beginnings to both ends. The leash is in the
+// caller's units.
+pub fn explore(scene: Scene, leash: F64) -> Reach? {
+  squared_leash = scene.padded(leash) * scene.padded(leash)
+  (row_count, last_column) = (segment_count(scene.person), segment_count(scene.dog) - 1)
+  person_end = scene.person[scene.person.size - 1]
+  at_start = try segment_at(scene.dog, 0).span_near(scene.person[0], squared_leash)
+  at_end = try segment_at(scene.dog, last_column).span_near(person_end, squared_leash)
+  if at_start.low > 0.0 or at_end.high < 1.0 { return none }
+
+  stride = row_count.isqrt()
   var row = Row { vertex: 0, stretches: [Stretch { first: 0, low: 0.0, last: 0 }] }
-  for _ in 0..=last_row {
+  var kept = List<Row>()
+  for vertex in 0..row_count {
+    if vertex % stride == 0 { kept.push(row) }
     row = row.next(scene, squared_leash)
-    if row.stretches.is_empty() { return false }
+    if row.stretches.is_empty() { return none }
   }
 
-  row.stretches.last()?.last == last_column
+  if row.low_on(last_column) is none { return none }
+  Reach { squared_leash, kept }
 }

@@ -20,6 +20,17 @@ pub fn segment_at(path: [Vector], index: Size) -> Segment {
   Segment { start: path[index], end: path[min(index + 1, path.size - 1)] }
 }
 
+// Returns the fraction at which the segment comes closest to a point.
+pub fn Segment.nearest(self, point: Vector) -> F64 {
+  step = @end - @start
+  if step.length_squared() < negligible { return 0.0 }
+  ((point - @start).dot(step) / step.length_squared()).clamp(0.0, 1.0)
+}
+
+pub fn Segment.squared_distance(self, point: Vector) -> F64 {
+  (point - @start - (@end - @start) * @nearest(point)).length_squared()
+}
+
 // Returns the part of the segment that the leash reaches from a point.
 pub fn Segment.span_near(self, point: Vector, squared_leash: F64) -> Span? {
   from_start = point - @start

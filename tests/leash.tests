@@ -1,13 +1,21 @@
-import frechet { Point }
+import frechet { Pairing, Point }
 import random
-import ../space/reach
-import ../space/scene { Scene }
-import ./helpers { lattice_path, path }
+import ./helpers { expect_sound, lattice_path, path }
 import ./model { leash_works }
 
+// Also checks the pairing that comes with an accepted leash.
 fn is_accepted(person: [Point], dog: [Point], leash: F64) -> Bool {
-  reach.is_long_enough(Scene(person, dog), leash)
+  pairing = frechet.within(person, dog, leash) else return false
+  expect_sound(person, dog, pairing)
+  expect pairing.leash() <= leash + frechet.rounding(person, dog)
+  true
 }
+
+fn pairing_for(person: [Point], dog: [Point], leash: F64) -> Pairing {
+  frechet.within(person, dog, leash) else panic("the leash was refused")
+}
+
+fn along_x(xs: [F64]) -> List<Point> { xs.map(x => Point { x, y: 0.0 }) }
 
 test "the two may stop between points" {
   person = path([(0.0, 0.0), (8.0, 0.0)])
@@ -26,6 +34,43 @@ test "the same line with other vertices needs no leash" {
   person = path([(0.0, 0.0), (3.0, 7.0), (33.0, 77.0)])
   dog = path([(0.0, 0.0), (21.0, 49.0), (30.0, 70.0), (33.0, 77.0)])
   expect is_accepted(person, dog, 0.0)
+}
+
+test "a single point is paired with the whole of the other path" {
+  (post, round) = (path([(0.0, 0.0)]), path([(1.0, 0.0), (3.0, 4.0), (0.0, 2.0)]))
+  expect is_accepted(post, round, 5.0) and not is_accepted(post, round, 4.999)
+  expect is_accepted(round, post, 5.0) and not is_accepted(round, post, 4.999)
+  expect pairing_for(post, post, 0.0).pairs.size == 1
+}
+
+test "each vertex is paired with the nearest place that the order allows" {
+  pairing = pairing_for(along_x([0.0, 32.0]), along_x([0.0, 2.0, 10.0, 4.0, 28.0, 20.0, 32.0]), 4.0)
+  expect pairing.pairs.map(pair => pair.person.point.x.round_to(9))
+    == [0.0, 2.0, 7.0, 7.0, 24.0, 24.0, 32.0]
+  expect pairing.tautest.person.point.x.is_near(24.0, 1e-9)
+}
+
+test "a path is paired with itself point by point, however long the leash" (seed: u32) {
+  var rng = random.new(seed)
+  points = lattice_path(edit rng, 12)
+  pairing = pairing_for(points, points, each(0.0, 2.0, F64.infinity()))
+  expect pairing.pairs.all(pair => pair.person.point == pair.dog.point)
+  expect pairing.leash() == 0.0
+}
+
+test "the leash is slack past a lesser detour" {
+  person = List.filled_by(200, x => Point { x: F64(x), y: 0.0 })
+  var dog = copy person
+  dog[20].y = 50.0
+  dog[150].y = 30.0
+  pairing = pairing_for(person, dog, 60.0)
+  expect pairing.tautest.dog.point == dog[20] and pairing.leash() == 50.0
+  expect pairing.pairs.count(pair => pair.gap > 1.0) == 2
+}
+
+test "a leash that isn't a length is refused" {
+  dot = along_x([0.0])
+  expect frechet.within(dot, dot, each(-1.0, F64.nan())) fails :bad_leash
 }
 
 test "the verdict is the exact model's, up to rounding" (seed: u32) {

@@ -1,0 +1,66 @@
+// Picks one route through the map, by going back from both ends through what the search reached.
+
+import ./reach { Reach, Row }
+import ./scene { Scene }
+import ./segment { segment_at, segment_count }
+
+// Where the dog is when the person is at a vertex: on `segment`, and no further than `limit`.
+data Crossing { segment: Size, limit: F64 }
+
+// Returns, for each of the person's segments, the one that the dog is on when it's finished.
+pub fn trace(scene: Scene, reach: Reach) -> List<Size> {
+  var at = Crossing { segment: segment_count(scene.dog) - 1, limit: 1.0 }
+  var route: List<Size> = [at.segment], end = segment_count(scene.person)
+  for kept_row in reverse reach.kept {
+    var rows: List<Row> = [kept_row]
+    while kept_row.vertex + rows.size < end {
+      rows.push(rows[rows.size - 1].next(scene, reach.squared_leash))
+    }
+
+    for row in reverse rows {
+      at = step_back(scene, reach.squared_leash, row, at)
+      if row.vertex > 0 { route.push(at.segment) }
+    }
+
+    end = kept_row.vertex
+  }
+
+  route.reverse()
+  route
+}
+
+// Takes the person back to the row's vertex from the next one, and the dog back with them.
+fn step_back(scene: Scene, squared_leash: F64, row: Row, from: Crossing) -> Crossing {
+  walked = segment_at(scene.person, row.vertex)
+  var found: Crossing? = none, person_limit = 1.0
+  for column in reverse 0..from.segment + 1 {
+    run = segment_at(scene.dog, column)
+    dog_limit = if column == from.segment { from.limit } else { 1.0 }
+    if row.low_on(column) is some(low) and low <= dog_limit {
+      span = run.span_near(walked.start, squared_leash) else panic("what's reached is in range")
+      found = Crossing { segment: column, limit: min(dog_limit, span.high) }
+
+      // A tie goes to whoever didn't move last, which keeps two equal paths in step.
+      lead = dog_lead(scene, row.vertex, column)
+      if lead > 0.0 or (lead == 0.0 and column < from.segment) { break }
+    }
+
+    span = walked.span_near(run.start, squared_leash) else break
+    if span.low > person_limit { break }
+    person_limit = min(person_limit, span.high)
+  }
+
+  found else panic("what's reached in one row was reached from the row before")
+}
+
+// Compares the two orders in which a vertex of each path can be passed. It's positive if the leash
+// is slacker when the dog goes first. Judged by one vertex alone, one walker would run on while the
+// other put off a detour.
+fn dog_lead(scene: Scene, i: Size, j: Size) -> F64 {
+  (person, dog) = (scene.person[i], scene.dog[j])
+  dog_first = segment_at(scene.person, max(i - 1, 0)).squared_distance(dog)
+    + segment_at(scene.dog, j).squared_distance(person)
+  person_first = segment_at(scene.dog, max(j - 1, 0)).squared_distance(person)
+    + segment_at(scene.person, i).squared_distance(dog)
+  person_first - dog_first
+}
