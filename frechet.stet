@@ -23,6 +23,7 @@ pub type Point = pairing.Point
 pub type Position = pairing.Position
 pub type Pair = pairing.Pair
 pub type Pairing = pairing.Pairing
+pub type Bounds = continuous.Bounds
 
 // A point with integer coordinates, each within ±10^18. Leave out z for a point in the plane.
 pub type GridPoint = grid_point.GridPoint
@@ -34,7 +35,11 @@ pub type GridPairing = table.GridPairing
 // Says which of the two paths is meant.
 pub type Walker = person | dog
 
-pub type InputError = empty_path(Walker) | bad_point(Walker, Size) | bad_leash
+pub type InputError =
+  | empty_path(Walker)
+  | bad_point(Walker, Size)  // This holds the point's index.
+  | bad_leash
+  | bad_precision(F64)  // This holds the finest precision that these paths allow.
 
 InputError is Shown {
   fn text(self) -> Text {
@@ -43,6 +48,7 @@ InputError is Shown {
       :bad_point(walker, index) =>
         "point {index} of the {walker.name}'s path needs coordinates within ±{max_coordinate}"
       :bad_leash => "the leash has to be a number that's 0 or more"
+      :bad_precision(finest) => "for these paths, the precision has to be {finest} or more"
     }
   }
 }
@@ -52,6 +58,14 @@ pub fn within(person: [Point], dog: [Point], leash: F64) -> Pairing? fails Input
   scene = checked_scene(person, dog)
   check_leash(leash)
   continuous.pair_within(person, dog, scene, leash)
+}
+
+// Returns bounds on the distance that are at most `precision` apart, and a pairing whose leash is
+// between them. The precision is a length, and can't be less than `rounding(person, dog)`.
+pub fn distance(person: [Point], dog: [Point], precision: F64) -> Bounds fails InputError {
+  scene = checked_scene(person, dog)
+  if precision.is_nan() or precision < scene.rounding() { fail :bad_precision(scene.rounding()) }
+  continuous.bounds(person, dog, scene, precision)
 }
 
 // Returns the most that rounding can add to or take from a length that's worked out for these

@@ -54,5 +54,6 @@ pub fn Scene.padded(self, leash: F64) -> F64 {
   min(leash.ldexp(-@exponent) + padding_share * @extent, longest_leash)
 }
 
-// In the caller's units.
+// These two are in the caller's units.
+pub fn Scene.padding(self) -> F64 { (padding_share * @extent).ldexp(@exponent) }
 pub fn Scene.rounding(self) -> F64 { (promised_rounding * @extent).ldexp(@exponent) }

@@ -3,6 +3,8 @@ import random
 
 pub fn path(points: [(F64, F64)]) -> List<Point> { points.map(((x, y)) => Point { x, y }) }
 
+pub fn along_x(xs: [F64]) -> List<Point> { xs.map(x => Point { x, y: 0.0 }) }
+
 // A path on a small lattice, where ties, repeated points and straight runs are common.
 pub fn lattice_path(edit rng: random.Rng, max_size: Int) -> List<Point> {
   (height, depth) = (rng.between(0, 4), rng.between(0, 1))

@@ -1,6 +1,6 @@
 import frechet { Pairing, Point }
 import random
-import ./helpers { expect_sound, lattice_path, path }
+import ./helpers { along_x, expect_sound, lattice_path, path }
 import ./model { leash_works }
 
 // Also checks the pairing that comes with an accepted leash.
@@ -14,8 +14,6 @@ fn is_accepted(person: [Point], dog: [Point], leash: F64) -> Bool {
 fn pairing_for(person: [Point], dog: [Point], leash: F64) -> Pairing {
   frechet.within(person, dog, leash) else panic("the leash was refused")
 }
-
-fn along_x(xs: [F64]) -> List<Point> { xs.map(x => Point { x, y: 0.0 }) }
 
 test "the two may stop between points" {
   person = path([(0.0, 0.0), (8.0, 0.0)])

@@ -1,0 +1,114 @@
+import frechet { Bounds, Point }
+import random
+import ./helpers { along_x, expect_sound, lattice_path, path }
+import ./model { leash_works }
+
+// Checks all that the bounds promise. The model has no rounding, so there's no tolerance.
+fn checked_bounds(person: [Point], dog: [Point], precision: F64) -> Bounds {
+  bounds = frechet.distance(person, dog, precision)
+  expect bounds.high - bounds.low <= precision
+  expect 0.0 <= bounds.low <= bounds.pairing.leash() <= bounds.high
+  expect leash_works(person, dog, bounds.high)
+  expect bounds.low == 0.0 or not leash_works(person, dog, bounds.low)
+  expect_sound(person, dog, bounds.pairing)
+  bounds
+}
+
+fn finest_bounds(person: [Point], dog: [Point]) -> Bounds {
+  checked_bounds(person, dog, frechet.rounding(person, dog))
+}
+
+test "the leash is tautest at the top of a detour" {
+  person = along_x([0.0, 10.0])
+  dog = path([(0.0, 1.0), (4.0, 1.0), (5.0, 3.0), (6.0, 1.0), (10.0, 1.0)])
+  tautest = checked_bounds(person, dog, 1e-6).pairing.tautest
+  expect tautest.gap == 3.0 and tautest.dog.vertex == 2
+  expect tautest.person.vertex == 0 and tautest.person.fraction == 0.5
+}
+
+test "a loop walked the other way round is far away" {
+  square = path([(0.0, 0.0), (4.0, 0.0), (4.0, 4.0), (0.0, 4.0), (0.0, 0.0)])
+  expect finest_bounds(square, square).pairing.leash() == 0.0
+  expect finest_bounds(square, square.reversed()).pairing.leash() == 4.0
+}
+
+test "lattice paths get true bounds at any precision" (seed: u32) {
+  var rng = random.new(seed)
+  (person, dog) = (lattice_path(edit rng, 7), lattice_path(edit rng, 7))
+  _ = finest_bounds(person, dog)
+  for precision in [0.3, 100.0, F64.infinity()] { _ = checked_bounds(person, dog, precision) }
+}
+
+// Each coordinate is nudged by anything from 1 to less than an epsilon, which makes very short
+// segments, near ties and near misses.
+fn nudged(edit rng: random.Rng, points: [Point], shift: F64, scale: F64) -> List<Point> {
+  points.map(point => {
+    size = (1.0).ldexp(-rng.between(0, 60))
+    Point {
+      x: (point.x + size * rng.normal() + shift) * scale,
+      y: (point.y + size * rng.normal()) * scale,
+      z: point.z * scale,
+    }
+  })
+}
+
+test "awkward floats get true bounds, at any scale and place" (seed: u32) {
+  var rng = random.new(seed)
+  scale = [1.0, 0.1, 1e-150, 1e-300, 1e-320, 1e150, 1e298][rng.below(7)]
+  shift = if rng.chance(0.5) { 0.0 } else { 5e6 }
+  a = lattice_path(edit rng, 7)
+  b = if rng.chance(0.5) { a } else { lattice_path(edit rng, 7) }
+  _ = finest_bounds(nudged(edit rng, a, shift, scale), nudged(edit rng, b, shift, scale))
+}
+
+test "the largest and smallest coordinates can be mixed" {
+  far = frechet.max_coordinate
+  corners = [Point { x: far, y: far, z: far }, Point { x: -far, y: -far, z: -far }]
+  _ = finest_bounds(corners, corners.reversed())
+  _ = finest_bounds([corners[0]], corners[..] + corners)
+  _ = finest_bounds(along_x([0.0, 5e-324, far, 1e-200]), along_x([1e-100, 1.0, -far, far, 0.0]))
+  _ = finest_bounds(path([(far, 0.0), (far, 5e-324)]), path([(far, 1e-300)]))
+}
+
+// Cuts each segment into equal pieces.
+fn sampled(points: [Point], pieces: Int) -> List<Point> {
+  var samples: List<Point> = [points[0]]
+  for k in 1..points.size {
+    (a, b) = (points[k - 1], points[k])
+    for piece in 1..=pieces {
+      t = F64(piece) / F64(pieces)
+      samples.push(Point {
+        x: a.x + (b.x - a.x) * t,
+        y: a.y + (b.y - a.y) * t,
+        z: a.z + (b.z - a.z) * t,
+      })
+    }
+  }
+
+  samples
+}
+
+// Vertex-only mode is proved against the definition, and knows nothing of cells or turns.
+test "hopping along finely cut paths comes close to the distance" (seed: u32) {
+  var rng = random.new(seed)
+  (person, dog) = (lattice_path(edit rng, 5), lattice_path(edit rng, 5))
+  bounds = frechet.distance(person, dog, 1e-9)
+  (fine_person, fine_dog) = (sampled(person, 32), sampled(dog, 32))
+  longest_piece = (53.0).sqrt() / 32.0
+  expect bounds.low
+    <= frechet.vertex_distance(fine_person, fine_dog).leash()
+    <= bounds.high + longest_piece / 2.0
+
+  // More vertices on the same lines change nothing, and nor does trading places.
+  again = frechet.distance(fine_dog, fine_person, 1e-9)
+  expect again.low <= bounds.high and bounds.low <= again.high
+  expect_sound(fine_dog, fine_person, again.pairing)
+}
+
+test "a precision that floats can't give is refused" {
+  line = along_x([0.0, 1.0])
+  expect frechet.distance(line, line, each(9e-14, 0.0, -1.0, F64.nan())) fails :bad_precision(_)
+  _ = frechet.distance(line, line, 0.0) catch e {
+    expect "{e}" == "for these paths, the precision has to be 1e-13 or more"
+  }
+}
