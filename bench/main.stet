@@ -1,0 +1,51 @@
+// Times each mode on long paths. Give it the number of points on a path.
+import frechet { Pairing, Point }
+import random
+
+data Case { name: Text, person: List<Point>, dog: List<Point> }
+
+// Two noisy recordings of one winding road, with a point every meter. Halfway along, the dog makes
+// a detour of this many meters.
+fn recordings(name: Str, size: Size, detour: F64) -> Case {
+  var rng = random.new(1), tracks = Case { name, person: [], dog: [] }
+  var x = 0.0, y = 0.0, heading = 0.0
+  for k in 0..size {
+    heading += 0.02 * rng.normal()
+    (x, y) = (x + heading.cos(), y + heading.sin())
+    aside = max(detour - F64((k - size / 2).abs()), 0.0)
+    tracks.person.push(Point { x: x + rng.normal(), y: y + rng.normal() })
+    tracks.dog.push(Point { x: x + rng.normal(), y: y + rng.normal(), z: aside })
+  }
+
+  tracks
+}
+
+// Two clouds of points in one square. Much of the map can be reached, and it's full of holes.
+fn scribbles(size: Size) -> Case {
+  var rng = random.new(2)
+  person = List.filled_by(size, _ => Point { x: rng.float(), y: rng.float() })
+  dog = List.filled_by(size, _ => Point { x: rng.float(), y: rng.float() })
+  Case { name: "scribbles", person, dog }
+}
+
+fn time(label: Str, measure: fn() -> Pairing fails frechet.InputError) {
+  start = Clock.monotonic()
+  pairing = measure()
+  Console.print("  {label}: {pairing.leash().to_fixed(6)} in {(Clock.monotonic() - start).ms()} ms")
+}
+
+fn main() -> u8 {
+  size = Env.args().first()?.to_int() else 100_000
+  for case in [
+    recordings("close", size, 0.0),
+    recordings("detour", size, 500.0),
+    scribbles(size / 50),
+  ] {
+    Console.print("{case.name}, {case.person.size.with_commas()} points each")
+    time("distance", () => frechet.distance(case.person, case.dog, 1e-6).pairing)
+    time("within", () => frechet.within(case.person, case.dog, 600.0) else panic("it's enough"))
+    time("vertex_distance", () => frechet.vertex_distance(case.person, case.dog))
+  }
+
+  0
+}
