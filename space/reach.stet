@@ -47,6 +47,20 @@ pub fn Row.next(self, scene: Scene, squared_leash: F64) -> Row {
     stretch = @stretches.get(ahead)
     if person_low is none { column = max(column, stretch?.first else break) }
 
+    // Where nothing is out of range, the dog can run on while the person finishes the segment.
+    open = if person_low is none {
+      0
+    } else {
+      scene.dog_boxes.count_near(column, walked, squared_leash)
+    }
+
+    if open > 0 {
+      row.add(Stretch { first: column, low: 0.0, last: column + open - 1 })
+      column += open
+      if stretch is some(entry) and entry.first < column { person_low = 0.0 }
+      continue
+    }
+
     // Someone who starts a segment in this cell can go to any part of it that's close enough.
     dog_low = stretch?.low_on(column)
     dog_from = if person_low is none { dog_low } else { 0.0 }

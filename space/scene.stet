@@ -3,6 +3,7 @@
 
 import vectors { Vec3, vec3 }
 import ../pairing { Point, offset }
+import ./boxes { Boxes }
 
 pub type Vector = Vec3<F64>
 
@@ -19,6 +20,7 @@ const padding_share = 64.0 * F64.epsilon()
 pub type Scene {
   pub readonly person: List<Vector>,
   pub readonly dog: List<Vector>,
+  pub readonly dog_boxes: Boxes,
   extent: F64,    // The widest side of the box around both paths, in the scene's units.
   exponent: Int,  // One of the scene's units is 2^exponent of the caller's.
 }
@@ -37,12 +39,9 @@ pub fn Scene.new(person: [Point], dog: [Point]) -> Scene {
   sides = high - low
   (extent, exponent) = max(max(sides.x, sides.y), max(sides.z, F64.smallest_normal())).frexp()
 
-  Scene {
-    person: scaled(person, origin, exponent),
-    dog: scaled(dog, origin, exponent),
-    extent,
-    exponent,
-  }
+  scaled_dog = scaled(dog, origin, exponent)
+  dog_boxes = Boxes(scaled_dog)
+  Scene { person: scaled(person, origin, exponent), dog: scaled_dog, dog_boxes, extent, exponent }
 }
 
 fn scaled(path: [Point], origin: Point, exponent: Int) -> List<Vector> {

@@ -1,6 +1,6 @@
 import frechet { Bounds, Point }
 import random
-import ./helpers { along_x, expect_sound, lattice_path, path }
+import ./helpers { along_x, drifting_path, expect_sound, lattice_path, path }
 import ./model { leash_works }
 
 // Checks all that the bounds promise. The model has no rounding, so there's no tolerance.
@@ -37,6 +37,11 @@ test "lattice paths get true bounds at any precision" (seed: u32) {
   (person, dog) = (lattice_path(edit rng, 7), lattice_path(edit rng, 7))
   _ = finest_bounds(person, dog)
   for precision in [0.3, 100.0, F64.infinity()] { _ = checked_bounds(person, dog, precision) }
+}
+
+test "longer paths get true bounds" (seed: u32) {
+  var rng = random.new(seed)
+  _ = finest_bounds(drifting_path(edit rng, 20), drifting_path(edit rng, 40))
 }
 
 // Each coordinate is nudged by anything from 1 to less than an epsilon, which makes very short

@@ -15,6 +15,16 @@ pub fn lattice_path(edit rng: random.Rng, max_size: Int) -> List<Point> {
   })
 }
 
+// A path that drifts along and now and then jumps, so that the map has open parts and islands.
+pub fn drifting_path(edit rng: random.Rng, max_size: Int) -> List<Point> {
+  var x = 0.0, y = 0.0
+  List.filled_by(rng.between(1, max_size), _ => {
+    step = if rng.chance(0.05) { 3.0 } else { 0.3 }
+    (x, y) = (0.95 * x + step * rng.normal(), 0.95 * y + step * rng.normal())
+    Point { x, y }
+  })
+}
+
 pub fn plain_gap(a: Point, b: Point) -> F64 { (a.x - b.x).hypot(a.y - b.y).hypot(a.z - b.z) }
 
 // Checks all that a pairing promises, apart from how long its leash is.
