@@ -1,8 +1,11 @@
 // Picks one route through the map, by going back from both ends through what the search reached.
 
 import ./reach { Reach, Row }
-import ./scene { Scene }
+import ./scene { Scene, Vector }
 import ./segment { segment_at, segment_count }
+
+// How many segments a choice of route looks at. One isn't enough to see past a recording's jitter.
+const lookback = 4
 
 // Where the dog is when the person is at a vertex: on `segment`, and no further than `limit`.
 data Crossing { segment: Size, limit: F64 }
@@ -58,9 +61,19 @@ fn step_back(scene: Scene, squared_leash: F64, row: Row, from: Crossing) -> Cros
 // other put off a detour.
 fn dog_lead(scene: Scene, i: Size, j: Size) -> F64 {
   (person, dog) = (scene.person[i], scene.dog[j])
-  dog_first = segment_at(scene.person, max(i - 1, 0)).squared_distance(dog)
-    + segment_at(scene.dog, j).squared_distance(person)
-  person_first = segment_at(scene.dog, max(j - 1, 0)).squared_distance(person)
-    + segment_at(scene.person, i).squared_distance(dog)
+  dog_first =
+    nearest_before(scene.person, i, dog) + segment_at(scene.dog, j).squared_distance(person)
+  person_first =
+    nearest_before(scene.dog, j, person) + segment_at(scene.person, i).squared_distance(dog)
   person_first - dog_first
+}
+
+// Returns the squared distance from a point to the last few segments before a vertex.
+fn nearest_before(path: [Vector], vertex: Size, point: Vector) -> F64 {
+  var nearest = (point - path[vertex]).length_squared()
+  for index in max(vertex - lookback, 0)..vertex {
+    nearest = min(nearest, segment_at(path, index).squared_distance(point))
+  }
+
+  nearest
 }

@@ -66,6 +66,13 @@ test "the leash is slack past a lesser detour" {
   expect pairing.pairs.count(pair => pair.gap > 1.0) == 2
 }
 
+test "jitter doesn't pull the two apart on a long leash" {
+  var rng = random.new(1)
+  person = List.filled_by(3000, x => Point { x: F64(x) + rng.normal(), y: rng.normal() })
+  dog = List.filled_by(3000, x => Point { x: F64(x) + rng.normal(), y: rng.normal() })
+  expect pairing_for(person, dog, 100.0).leash() <= 1.5 * frechet.distance(person, dog, 0.01).high
+}
+
 test "a leash that isn't a length is refused" {
   dot = along_x([0.0])
   expect frechet.within(dot, dot, each(-1.0, F64.nan())) fails :bad_leash
