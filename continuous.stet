@@ -1,6 +1,8 @@
 // The continuous mode, in which the two may be anywhere along their segments.
 
-import ./pairing { Pair, Pairing, Point, Position, at_vertex, on_segment, pair_of, pairing_of }
+import ./pairing {
+  Pair, Pairing, Point, Position, at_vertex, goes_forward, on_segment, pair_of, pairing_of,
+}
 import ./space/reach { Reach }
 import ./space/route
 import ./space/scene { Scene }
@@ -12,12 +14,18 @@ import ./space/stops
 pub data Bounds { low: F64, high: F64, pairing: Pairing }
 
 pub fn pair_within(person: [Point], dog: [Point], scene: Scene, leash: F64) -> Pairing? {
+  proved require scene.has_sizes(person.size, dog.size)
+  claim if result is some(found) { found.is_sound(person, dog) }
+
   reached = try reach.explore(scene, leash)
   walk(person, dog, scene, route.trace(scene, reached))
 }
 
 // The precision has to be no finer than the scene's rounding.
 pub fn bounds(person: [Point], dog: [Point], scene: Scene, precision: F64) -> Bounds {
+  proved require scene.has_sizes(person.size, dog.size)
+  claim result.pairing.is_sound(person, dog)
+
   // The rest of the precision is for the padding of the search, and of the upper bound.
   goal = precision - scene.rounding() / 2.0
   at_ends = max(first_pair(person, dog).gap, last_pair(person, dog).gap)
@@ -53,21 +61,50 @@ fn first_bracket(scene: Scene, at_ends: F64, goal: F64) -> Bracket {
 // Turns a route into a pairing, with a pair for each vertex that's passed. The walkers take turns
 // to pass as many vertices as they can while the other stays on one segment.
 fn walk(person: [Point], dog: [Point], scene: Scene, dog_segments: [Size]) -> Pairing {
+  proved require scene.has_sizes(person.size, dog.size), route.is_route(scene, dog_segments)
+  claim result.is_sound(person, dog)
+
   var pairs: List<Pair> = [first_pair(person, dog)]
   var i = 0, j = 0  // The segments that the person and the dog are on.
   loop {
-    if dog_segments[i] > j {
-      for stop in stops.choose(segment_at(scene.person, i), scene.dog[j + 1..dog_segments[i] + 1]) {
-        j += 1
-        move_to(edit pairs, pair_of(person, dog, on_segment(person, i, stop), at_vertex(dog, j)))
+    invariant 0 <= i < dog_segments.size and 0 <= j <= dog_segments[i]
+    invariant goes_forward(pairs) and latest(pairs).person.is_at(i)
+    invariant latest(pairs).dog.is_on(dog, j)
+    invariant i == dog_segments.size - 1 or j < dog_segments[i] or latest(pairs).dog.is_at(j)
+
+    spec from = j
+    spec before = pairs
+    person_stops = stops.choose(segment_at(scene.person, i), scene.dog[j + 1..dog_segments[i] + 1])
+    for k, stop in person_stops {
+      invariant j == from + k and goes_forward(pairs)
+      invariant if k == 0 {
+        identical(pairs, before)
+      } else {
+        latest(pairs).dog.is_at(j)
+          and latest(pairs).person.is_same(on_segment(person, i, person_stops[k - 1]))
       }
+
+      j += 1
+      move_to(edit pairs, pair_of(person, dog, on_segment(person, i, stop), at_vertex(dog, j)))
     }
 
     if i == dog_segments.size - 1 { break }
 
     var last = i + 1
     while last < dog_segments.size - 1 and dog_segments[last] == j { last += 1 }
-    for stop in stops.choose(segment_at(scene.dog, j), scene.person[i + 1..last + 1]) {
+
+    spec first = i
+    spec middle = pairs
+    dog_stops = stops.choose(segment_at(scene.dog, j), scene.person[i + 1..last + 1])
+    for k, stop in dog_stops {
+      invariant i == first + k and goes_forward(pairs)
+      invariant if k == 0 {
+        identical(pairs, middle)
+      } else {
+        latest(pairs).person.is_at(i)
+          and latest(pairs).dog.is_same(on_segment(dog, j, dog_stops[k - 1]))
+      }
+
       i += 1
       move_to(edit pairs, pair_of(person, dog, at_vertex(person, i), on_segment(dog, j, stop)))
     }
@@ -88,4 +125,10 @@ fn first_pair(person: [Point], dog: [Point]) -> Pair {
 
 fn last_pair(person: [Point], dog: [Point]) -> Pair {
   pair_of(person, dog, at_vertex(person, person.size - 1), at_vertex(dog, dog.size - 1))
+}
+
+spec fn latest(pairs: [Pair]) -> Pair {
+  require pairs.size > 0
+
+  pairs[pairs.size - 1]
 }

@@ -55,6 +55,9 @@ InputError is Shown {
 
 // Returns a pairing that respects the leash up to rounding, or none if the leash is too short.
 pub fn within(person: [Point], dog: [Point], leash: F64) -> Pairing? fails InputError {
+  claim fails == not (is_path(person) and is_path(dog) and leash >= 0.0)
+  claim if succeeds and result is some(found) { found.is_sound(person, dog) }
+
   scene = checked_scene(person, dog)
   check_leash(leash)
   continuous.pair_within(person, dog, scene, leash)
@@ -63,6 +66,8 @@ pub fn within(person: [Point], dog: [Point], leash: F64) -> Pairing? fails Input
 // Returns bounds on the distance that are at most `precision` apart, and a pairing whose leash is
 // between them. The precision is a length, and can't be less than `rounding(person, dog)`.
 pub fn distance(person: [Point], dog: [Point], precision: F64) -> Bounds fails InputError {
+  claim if succeeds { result.pairing.is_sound(person, dog) }
+
   scene = checked_scene(person, dog)
   if precision.is_nan() or precision < scene.rounding() { fail :bad_precision(scene.rounding()) }
   continuous.bounds(person, dog, scene, precision)
@@ -77,11 +82,17 @@ pub fn rounding(person: [Point], dog: [Point]) -> F64 fails InputError {
 // Vertex-only mode, where the two hop from point to point. Returns the best pairing, whose
 // `leash()` is the distance, up to rounding.
 pub fn vertex_distance(person: [Point], dog: [Point]) -> Pairing fails InputError {
+  claim fails == not (is_path(person) and is_path(dog))
+  claim if succeeds { result.is_sound(person, dog) }
+
   vertices.closest_pairing(person, dog, checked_scene(person, dog))
 }
 
 // Like `vertex_distance`, but returns none if the leash is too short.
 pub fn vertex_within(person: [Point], dog: [Point], leash: F64) -> Pairing? fails InputError {
+  claim fails == not (is_path(person) and is_path(dog) and leash >= 0.0)
+  claim if succeeds and result is some(found) { found.is_sound(person, dog) }
+
   scene = checked_scene(person, dog)
   check_leash(leash)
   vertices.pair_within(person, dog, scene, leash)
@@ -105,6 +116,12 @@ pub fn grid_within(person: [GridPoint], dog: [GridPoint], squared_leash: i128) -
   check_not_empty(person.size, dog.size)
   if squared_leash < 0 { fail :bad_leash }
   table.pair_within(person, dog, squared_leash)
+}
+
+spec fn is_path(points: [Point]) -> Bool {
+  points.size > 0 and every point in points {
+    point.x.abs() <= 1e307 and point.y.abs() <= 1e307 and point.z.abs() <= 1e307
+  }
 }
 
 fn checked_scene(person: [Point], dog: [Point]) -> Scene fails InputError {

@@ -22,6 +22,46 @@ pub data Pairing { pairs: List<Pair>, tautest: Pair }
 // The length of leash that this pairing needs.
 pub fn Pairing.leash(self) -> F64 { @tautest.gap }
 
+// The pairing leads from both beginnings to both ends, and the leash is nowhere tauter than at
+// `tautest`.
+pub spec fn Pairing.is_sound(self, person: [Point], dog: [Point]) -> Bool {
+  is_walk(person, dog, @pairs)
+    and (any pair in @pairs { identical(pair, @tautest) })
+    and @tautest.gap == @leash()
+    and every pair in @pairs { pair.gap <= @leash() }
+}
+
+pub spec fn is_walk(person: [Point], dog: [Point], pairs: [Pair]) -> Bool {
+  goes_forward(pairs)
+    and pairs[pairs.size - 1].person.is_at(person.size - 1)
+    and pairs[pairs.size - 1].dog.is_at(dog.size - 1)
+}
+
+pub spec fn goes_forward(pairs: [Pair]) -> Bool {
+  pairs.size > 0
+    and pairs[0].person.is_at(0)
+    and pairs[0].dog.is_at(0)
+    and every k in 1..pairs.size {
+      pairs[k - 1].person.leads_to(pairs[k].person) and pairs[k - 1].dog.leads_to(pairs[k].dog)
+    }
+}
+
+pub spec fn Position.is_at(self, vertex: Int) -> Bool { @vertex == vertex and @fraction == 0.0 }
+
+pub spec fn Position.is_on(self, path: [Point], segment: Int) -> Bool {
+  @vertex < path.size
+    and (@is_at(segment) or @is_at(segment + 1) or (@vertex == segment and path.size > 1))
+}
+
+pub spec fn Position.is_same(self, other: Position) -> Bool {
+  @vertex == other.vertex and @fraction == other.fraction
+}
+
+// `next` is no earlier than this, and no later than the next vertex.
+pub spec fn Position.leads_to(self, next: Position) -> Bool {
+  (next.vertex == @vertex and @fraction <= next.fraction) or next.is_at(@vertex + 1)
+}
+
 pub fn pairing_of(take pairs: List<Pair>) -> Pairing {
   tautest = pairs.max_by(pair => pair.gap) else panic("a pairing has a first pair")
   Pairing { pairs, tautest }

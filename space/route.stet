@@ -12,28 +12,40 @@ data Crossing { segment: Size, limit: F64 }
 
 // Returns, for each of the person's segments, the one that the dog is on when it's finished.
 pub fn trace(scene: Scene, reach: Reach) -> List<Size> {
+  claim is_route(scene, result)
+
   var at = Crossing { segment: segment_count(scene.dog) - 1, limit: 1.0 }
-  var route: List<Size> = [at.segment], end = segment_count(scene.person)
-  for kept_row in reverse reach.kept {
-    var rows: List<Row> = [kept_row]
-    while kept_row.vertex + rows.size < end {
+  var route: List<Size> = [at.segment]
+
+  // The rows that the search didn't keep are filled in as they're needed, and dropped once used.
+  var rows = copy reach.kept
+  for vertex in reverse 1..segment_count(scene.person) {
+    invariant route[route.size - 1] == at.segment
+    invariant every k in 1..route.size { route[k - 1] >= route[k] }
+
+    while rows[rows.size - 1].vertex < vertex {
       rows.push(rows[rows.size - 1].next(scene, reach.squared_leash))
     }
 
-    for row in reverse rows {
-      at = step_back(scene, reach.squared_leash, row, at)
-      if row.vertex > 0 { route.push(at.segment) }
-    }
-
-    end = kept_row.vertex
+    row = rows.pop() else panic("the first row is always kept")
+    at = step_back(scene, reach.squared_leash, row, at)
+    route.push(at.segment)
   }
 
   route.reverse()
   route
 }
 
+pub spec fn is_route(scene: Scene, route: [Size]) -> Bool {
+  route.size == segment_count(scene.person)
+    and route[route.size - 1] == segment_count(scene.dog) - 1
+    and every k in 1..route.size { route[k - 1] <= route[k] }
+}
+
 // Takes the person back to the row's vertex from the next one, and the dog back with them.
 fn step_back(scene: Scene, squared_leash: F64, row: Row, from: Crossing) -> Crossing {
+  claim result.segment <= from.segment
+
   walked = segment_at(scene.person, row.vertex)
   var found: Crossing? = none, person_limit = 1.0
   for column in reverse 0..from.segment + 1 {

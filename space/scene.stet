@@ -26,6 +26,8 @@ pub type Scene {
 }
 
 pub fn Scene.new(person: [Point], dog: [Point]) -> Scene {
+  claim result.has_sizes(person.size, dog.size)
+
   origin = person[0]
   var low = vec3(0.0, 0.0, 0.0), high = low
   for path in [person, dog] {
@@ -42,6 +44,10 @@ pub fn Scene.new(person: [Point], dog: [Point]) -> Scene {
   scaled_dog = scaled(dog, origin, exponent)
   dog_boxes = Boxes(scaled_dog)
   Scene { person: scaled(person, origin, exponent), dog: scaled_dog, dog_boxes, extent, exponent }
+}
+
+pub spec fn Scene.has_sizes(self, person_size: Int, dog_size: Int) -> Bool {
+  @person.size == person_size and @dog.size == dog_size
 }
 
 fn scaled(path: [Point], origin: Point, exponent: Int) -> List<Vector> {

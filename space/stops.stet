@@ -12,6 +12,9 @@ const halvings = 56
 
 // Returns a fraction for each vertex. They never decrease.
 pub fn choose(segment: Segment, vertices: [Vector]) -> List<Fraction> {
+  claim result.size == vertices.size
+  claim every k in 1..result.size { result[k - 1] <= result[k] }
+
   var stops: List<Fraction> = vertices.map(vertex => segment.nearest(vertex))
   if stops.is_sorted() { return stops }
 
@@ -34,6 +37,9 @@ pub fn choose(segment: Segment, vertices: [Vector]) -> List<Fraction> {
 
 // Lowers each stop that's beyond a later one.
 fn held_back(take stops: List<Fraction>) -> List<Fraction> {
+  claim result.size == (old stops).size
+  claim every k in 1..result.size { result[k - 1] <= result[k] }
+
   var lowered = stops
   for k in reverse 1..lowered.size { lowered[k - 1] = min(lowered[k - 1], lowered[k]) }
   lowered
