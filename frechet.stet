@@ -113,6 +113,16 @@ pub fn grid_distance(person: [GridPoint], dog: [GridPoint]) -> GridPairing fails
 // Like `grid_distance`, but returns none if the squared distance is more than `squared_leash`.
 pub fn grid_within(person: [GridPoint], dog: [GridPoint], squared_leash: i128) -> GridPairing?
     fails InputError {
+  claim never panics
+  claim terminates
+  claim fails == (person.is_empty() or dog.is_empty() or squared_leash < 0)
+  claim if succeeds {
+    match result {
+      some(found) => found.is_best(person, dog) and found.squared_leash() <= squared_leash
+      none => table.every_pairing_needs(person, dog, squared_leash + 1)
+    }
+  }
+
   check_not_empty(person.size, dog.size)
   if squared_leash < 0 { fail :bad_leash }
   table.pair_within(person, dog, squared_leash)

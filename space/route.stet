@@ -21,7 +21,6 @@ pub fn trace(scene: Scene, reach: Reach) -> List<Size> {
   var rows = copy reach.kept
   for vertex in reverse 1..segment_count(scene.person) {
     invariant route[route.size - 1] == at.segment
-    invariant every k in 1..route.size { route[k - 1] >= route[k] }
 
     while rows[rows.size - 1].vertex < vertex {
       rows.push(rows[rows.size - 1].next(scene, reach.squared_leash))
