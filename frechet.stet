@@ -12,14 +12,12 @@ import ./pairing
 import ./space/scene { Scene }
 import ./vertices
 
-pub type Length = pairing.Length
-
-pub type Fraction = pairing.Fraction
-
 // Beyond this, the distance between two points might not fit in an F64.
 pub const max_coordinate = 1e307
 
 pub type Point = pairing.Point
+pub type Fraction = pairing.Fraction
+pub type Length = pairing.Length
 pub type Position = pairing.Position
 pub type Pair = pairing.Pair
 pub type Pairing = pairing.Pairing
@@ -60,17 +58,25 @@ pub fn within(person: [Point], dog: [Point], leash: F64) -> Pairing? fails Input
 
   scene = checked_scene(person, dog)
   check_leash(leash)
-  continuous.pair_within(person, dog, scene, leash)
+  respecting(try continuous.pair_within(person, dog, scene, leash), leash + scene.rounding())
 }
 
 // Returns bounds on the distance that are at most `precision` apart, and a pairing whose leash is
 // between them. The precision is a length, and can't be less than `rounding(person, dog)`.
 pub fn distance(person: [Point], dog: [Point], precision: F64) -> Bounds fails InputError {
   claim if succeeds { result.pairing.is_sound(person, dog) }
+  claim if succeeds { result.high - result.low <= precision }
 
   scene = checked_scene(person, dog)
   if precision.is_nan() or precision < scene.rounding() { fail :bad_precision(scene.rounding()) }
-  continuous.bounds(person, dog, scene, precision)
+
+  bounds = continuous.bounds(person, dog, scene, precision)
+  is_tight = bounds.high - bounds.low <= precision
+  if not is_tight {
+    panic("rounding should leave the bounds within the precision")
+  }
+
+  bounds
 }
 
 // Returns the most that rounding can add to or take from a length that's worked out for these
@@ -95,7 +101,7 @@ pub fn vertex_within(person: [Point], dog: [Point], leash: F64) -> Pairing? fail
 
   scene = checked_scene(person, dog)
   check_leash(leash)
-  vertices.pair_within(person, dog, scene, leash)
+  respecting(try vertices.pair_within(person, dog, scene, leash), leash + scene.rounding())
 }
 
 // Vertex-only mode for integer points. Returns the best pairing, whose `squared_leash()` is the
@@ -126,6 +132,12 @@ pub fn grid_within(person: [GridPoint], dog: [GridPoint], squared_leash: i128) -
   check_not_empty(person.size, dog.size)
   if squared_leash < 0 { fail :bad_leash }
   table.pair_within(person, dog, squared_leash)
+}
+
+// Nothing proves how large the rounding is, so each answer is measured before it's handed over.
+fn respecting(take found: Pairing, longest: F64) -> Pairing {
+  if found.leash() > longest { panic("a pairing should respect an accepted leash") }
+  found
 }
 
 spec fn is_path(points: [Point]) -> Bool {
