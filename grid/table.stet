@@ -100,8 +100,36 @@ fn Row.next(self, person: [GridPoint], dog: [GridPoint], cap: Cap) -> Row {
   row
 }
 
+pub fn closest_pairing(person: [GridPoint], dog: [GridPoint]) -> GridPairing {
+  require person.size > 0, dog.size > 0
+  claim result.is_best(person, dog)
+
+  pair_within(person, dog, max_squared_gap) else panic("no two points are further apart")
+}
+
 // Returns the pairing with the shortest leash, unless the square of that is over the limit.
-pub fn pair_within(person: [GridPoint], dog: [GridPoint], squared_leash: i128) -> GridPairing? {
+pub fn pair_within(person: [GridPoint], dog: [GridPoint], limit: i128) -> GridPairing? {
+  require person.size > 0, dog.size > 0, limit >= 0
+  claim match result {
+    some(pairing) => pairing.is_best(person, dog) and pairing.squared_leash() <= limit
+    none => every_pairing_needs(person, dog, limit + 1) and limit < max_squared_gap
+  }
+
+  // This starts from the leash that the ends need, and doubles it until it's enough. So the band is
+  // never much wider than it has to be, however generous the limit.
+  at_ends = squared_gap(person[person.size - 1], dog[dog.size - 1])
+  var squared_leash = min(max(squared_gap(person[0], dog[0]), at_ends), limit)
+  loop {
+    decreases limit - squared_leash
+
+    if fill_and_trace(person, dog, squared_leash) is some(pairing) { return pairing }
+    if squared_leash == limit { return none }
+    squared_leash = min(4 * squared_leash + 1, limit)
+  }
+}
+
+// Fills the band that one leash reaches, and returns the best pairing if it gets to the end.
+fn fill_and_trace(person: [GridPoint], dog: [GridPoint], squared_leash: i128) -> GridPairing? {
   require person.size > 0, dog.size > 0, squared_leash >= 0
   claim match result {
     some(pairing) => pairing.is_best(person, dog) and pairing.squared_leash() <= squared_leash
@@ -133,22 +161,6 @@ pub fn pair_within(person: [GridPoint], dog: [GridPoint], squared_leash: i128) -
   pairs = trace_back(person, dog, kept, cap)
   tautest = pairs.max_by(pair => pair.squared_gap) else panic("a pairing has a first pair")
   GridPairing { pairs, tautest }
-}
-
-// Starts from the leash that the ends need, and doubles it until it's long enough. So the band is
-// never much wider than it has to be.
-pub fn closest_pairing(person: [GridPoint], dog: [GridPoint]) -> GridPairing {
-  require person.size > 0, dog.size > 0
-  claim result.is_best(person, dog)
-
-  at_ends = squared_gap(person[person.size - 1], dog[dog.size - 1])
-  var squared_leash = max(squared_gap(person[0], dog[0]), at_ends)
-  loop {
-    decreases 4 * max_squared_gap - squared_leash
-
-    if pair_within(person, dog, squared_leash) is some(pairing) { return pairing }
-    squared_leash = 4 * squared_leash + 1
-  }
 }
 
 // Follows the cheapest cells from the last one to the first, and returns them in walking order.
