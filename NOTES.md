@@ -12,3 +12,12 @@
 4. The true distance lies between the bounds, and they're no further apart than the precision that I asked for.
 5. In vertex-only mode, integer points give the exact squared distance: the pairing achieves it, and no pairing does better.
 6. The leash is nowhere tauter than at the spot that I'm shown.
+
+## Other rules that a user would notice
+- A path may be a single point, and may repeat points.
+- An infinite leash or precision is allowed.
+- If several pairs share the widest gap, the tautest is the first of them.
+- Away from its tautest spot, a pairing is kept slack by local choices. It isn't always the closest possible there, and swapping the two paths may change it.
+- A path that's compared with itself is paired point by point, whatever the leash.
+- `vertex_within` and `grid_within` return the best pairing, and not just one that fits.
+- A position's fraction is less than 1, so the end of a segment is given as the next vertex. No pair is listed twice.
