@@ -31,6 +31,7 @@ pub fn plain_gap(a: Point, b: Point) -> F64 { (a.x - b.x).hypot(a.y - b.y).hypot
 pub fn expect_sound(person: [Point], dog: [Point], pairing: Pairing) {
   expect_forward_walk(person, pairing.pairs.map(pair => pair.person))
   expect_forward_walk(dog, pairing.pairs.map(pair => pair.dog))
+  for k in 1..pairing.pairs.size { expect pairing.pairs[k - 1] != pairing.pairs[k] }
 
   rounding = frechet.rounding(person, dog)
   for pair in pairing.pairs {

@@ -38,6 +38,7 @@ test "floats agree with the exact answer, at any scale" (seed: u32) {
   rounding = frechet.rounding(person, dog)
   pairing = frechet.vertex_distance(person, dog)
   expect_sound(person, dog, pairing)
+  expect pairing.pairs.all(pair => pair.person.fraction == 0.0 and pair.dog.fraction == 0.0)
   expect (pairing.leash() - exact).abs() <= rounding
   expect frechet.vertex_within(person, dog, exact) == pairing
   expect exact == 0.0 or frechet.vertex_within(person, dog, exact - rounding) is none
