@@ -18,6 +18,6 @@
 - An infinite leash or precision is allowed.
 - If several pairs share the widest gap, the tautest is the first of them.
 - Away from its tautest spot, a pairing is kept slack by local choices. It isn't always the closest possible there, and swapping the two paths may change it.
-- A path that's compared with itself is paired point by point, whatever the leash.
+- A path that's compared with itself is paired point by point, in every mode and whatever the leash: pair k has both walkers at index k, even where points repeat. Both of its bounds are 0.
 - `vertex_within` and `grid_within` return the best pairing, and not just one that fits.
 - A position's fraction is less than 1, so the end of a segment is given as the next vertex. No pair is listed twice.

@@ -17,6 +17,8 @@ pub fn pair_within(person: [Point], dog: [Point], scene: Scene, leash: F64) -> P
   proved require scene.has_sizes(person.size, dog.size)
   claim if result is some(found) { found.is_sound(person, dog) }
 
+  if person == dog { return in_step(person, dog) }
+
   reached = try reach.explore(scene, leash)
   walk(person, dog, scene, route.trace(scene, reached))
 }
@@ -25,6 +27,10 @@ pub fn pair_within(person: [Point], dog: [Point], scene: Scene, leash: F64) -> P
 pub fn bounds(person: [Point], dog: [Point], scene: Scene, precision: F64) -> Bounds {
   proved require scene.has_sizes(person.size, dog.size)
   claim result.pairing.is_sound(person, dog)
+
+  if person == dog {
+    return Bounds { low: 0.0, high: 0.0, pairing: in_step(person, dog) }
+  }
 
   // The rest of the precision is for the padding of the search, and of the upper bound.
   goal = precision - scene.rounding() / 2.0
@@ -56,6 +62,14 @@ fn first_bracket(scene: Scene, at_ends: F64, goal: F64) -> Bracket {
 
     (low, leash) = (leash, max(2.0 * leash, goal))
   }
+}
+
+// Pairs two equal paths point by point. A search goes by distances, so it can't tell a repeated
+// point from its twin, and could let one walker get ahead there.
+fn in_step(person: [Point], dog: [Point]) -> Pairing {
+  pairing_of(List.filled_by(person.size, k => {
+    pair_of(person, dog, at_vertex(person, k), at_vertex(dog, k))
+  }))
 }
 
 // Turns a route into a pairing, with a pair for each vertex that's passed. The walkers take turns

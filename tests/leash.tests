@@ -48,10 +48,11 @@ test "each vertex is paired with the nearest place that the order allows" {
   expect pairing.tautest.person.point.x.is_near(24.0, 1e-9)
 }
 
-test "a path is paired with itself point by point, however long the leash" (seed: u32) {
+// Equal paths need no search, so one of these waits at its end to make them differ.
+test "the search keeps two copies of a path together, however long the leash" (seed: u32) {
   var rng = random.new(seed)
   points = lattice_path(edit rng, 12)
-  pairing = pairing_for(points, points, each(0.0, 2.0, F64.infinity()))
+  pairing = pairing_for(points, points + points.last_items(1), each(0.0, 2.0, F64.infinity()))
   expect pairing.pairs.all(pair => pair.person.point == pair.dog.point)
   expect pairing.leash() == 0.0
 }
