@@ -1,7 +1,8 @@
 // The continuous mode, in which the two may be anywhere along their segments.
 
 import ./pairing {
-  Pair, Pairing, Point, Position, at_vertex, goes_forward, on_segment, pair_of, pairing_of,
+  Fraction, Pair, Pairing, Point, Position, are_measured, at_vertex, goes_forward, on_segment,
+  pair_of, pairing_of,
 }
 import ./space/reach { Reach }
 import ./space/route
@@ -81,6 +82,7 @@ fn walk(person: [Point], dog: [Point], scene: Scene, dog_segments: [Size]) -> Pa
   var pairs: List<Pair> = [first_pair(person, dog)]
   var i = 0, j = 0  // The segments that the person and the dog are on.
   loop {
+    invariant are_measured(person, dog, pairs)
     invariant 0 <= i < dog_segments.size and 0 <= j <= dog_segments[i]
     invariant goes_forward(pairs) and latest(pairs).person.is_at(i)
     invariant latest(pairs).dog.is_on(dog, j)
@@ -90,7 +92,7 @@ fn walk(person: [Point], dog: [Point], scene: Scene, dog_segments: [Size]) -> Pa
     spec before = pairs
     person_stops = stops.choose(segment_at(scene.person, i), scene.dog[j + 1..dog_segments[i] + 1])
     for k, stop in person_stops {
-      invariant j == from + k and goes_forward(pairs)
+      invariant j == from + k and goes_forward(pairs) and are_measured(person, dog, pairs)
       invariant if k == 0 {
         identical(pairs, before)
       } else {
@@ -111,7 +113,7 @@ fn walk(person: [Point], dog: [Point], scene: Scene, dog_segments: [Size]) -> Pa
     spec middle = pairs
     dog_stops = stops.choose(segment_at(scene.dog, j), scene.person[i + 1..last + 1])
     for k, stop in dog_stops {
-      invariant i == first + k and goes_forward(pairs)
+      invariant i == first + k and goes_forward(pairs) and are_measured(person, dog, pairs)
       invariant if k == 0 {
         identical(pairs, middle)
       } else {
@@ -130,7 +132,11 @@ fn walk(person: [Point], dog: [Point], scene: Scene, dog_segments: [Size]) -> Pa
 
 // Two vertices that are passed at the same moment make just one pair.
 fn move_to(edit pairs: List<Pair>, pair: Pair) {
-  if pairs.last() != pair { pairs.push(pair) }
+  if places(pairs[pairs.size - 1]) != places(pair) { pairs.push(pair) }
+}
+
+fn places(pair: Pair) -> (Size, Fraction, Size, Fraction) {
+  (pair.person.vertex, pair.person.fraction, pair.dog.vertex, pair.dog.fraction)
 }
 
 fn first_pair(person: [Point], dog: [Point]) -> Pair {
