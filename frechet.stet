@@ -54,7 +54,9 @@ InputError is Shown {
 // Returns a pairing that respects the leash up to rounding, or none if the leash is too short.
 pub fn within(person: [Point], dog: [Point], leash: F64) -> Pairing? fails InputError {
   claim fails == not (is_path(person) and is_path(dog) and leash >= 0.0)
-  claim if succeeds and result is some(found) { found.is_sound(person, dog) }
+  claim if succeeds and result is some(found) {
+    found.is_sound(person, dog) and found.leash() <= leash + rounding(person, dog)
+  }
 
   scene = checked_scene(person, dog)
   check_leash(leash)
@@ -64,11 +66,15 @@ pub fn within(person: [Point], dog: [Point], leash: F64) -> Pairing? fails Input
 // Returns bounds on the distance that are at most `precision` apart, and a pairing whose leash is
 // between them. The precision is a length, and can't be less than `rounding(person, dog)`.
 pub fn distance(person: [Point], dog: [Point], precision: F64) -> Bounds fails InputError {
+  claim fails == not (is_path(person) and is_path(dog) and precision >= rounding(person, dog))
   claim if succeeds { result.pairing.is_sound(person, dog) }
   claim if succeeds { result.high - result.low <= precision }
+  claim if succeeds { 0.0 <= result.low <= result.pairing.leash() <= result.high }
+  claim if fails :bad_precision(finest) { identical(finest, rounding(person, dog)) }
 
   scene = checked_scene(person, dog)
-  if precision.is_nan() or precision < scene.rounding() { fail :bad_precision(scene.rounding()) }
+  is_possible = precision >= scene.rounding()  // A NaN isn't.
+  if not is_possible { fail :bad_precision(scene.rounding()) }
 
   bounds = continuous.bounds(person, dog, scene, precision)
   is_tight = bounds.high - bounds.low <= precision
@@ -76,12 +82,17 @@ pub fn distance(person: [Point], dog: [Point], precision: F64) -> Bounds fails I
     panic("rounding should leave the bounds within the precision")
   }
 
+  is_in_order = 0.0 <= bounds.low <= bounds.pairing.leash() <= bounds.high
+  if not is_in_order { panic("the pairing's leash should be between the bounds") }
+
   bounds
 }
 
 // Returns the most that rounding can add to or take from a length that's worked out for these
 // paths. It's 1e-13 of the widest side of the box around them both.
 pub fn rounding(person: [Point], dog: [Point]) -> F64 fails InputError {
+  claim fails == not (is_path(person) and is_path(dog))
+
   checked_scene(person, dog).rounding()
 }
 
@@ -89,7 +100,7 @@ pub fn rounding(person: [Point], dog: [Point]) -> F64 fails InputError {
 // `leash()` is the distance, up to rounding.
 pub fn vertex_distance(person: [Point], dog: [Point]) -> Pairing fails InputError {
   claim fails == not (is_path(person) and is_path(dog))
-  claim if succeeds { result.is_sound(person, dog) }
+  claim if succeeds { result.is_sound(person, dog) and result.is_at_vertices() }
 
   vertices.closest_pairing(person, dog, checked_scene(person, dog))
 }
@@ -97,7 +108,11 @@ pub fn vertex_distance(person: [Point], dog: [Point]) -> Pairing fails InputErro
 // Like `vertex_distance`, but returns none if the leash is too short.
 pub fn vertex_within(person: [Point], dog: [Point], leash: F64) -> Pairing? fails InputError {
   claim fails == not (is_path(person) and is_path(dog) and leash >= 0.0)
-  claim if succeeds and result is some(found) { found.is_sound(person, dog) }
+  claim if succeeds and result is some(found) {
+    found.is_sound(person, dog)
+      and found.is_at_vertices()
+      and found.leash() <= leash + rounding(person, dog)
+  }
 
   scene = checked_scene(person, dog)
   check_leash(leash)
@@ -136,17 +151,29 @@ pub fn grid_within(person: [GridPoint], dog: [GridPoint], squared_leash: i128) -
 
 // Nothing proves how large the rounding is, so each answer is measured before it's handed over.
 fn respecting(take found: Pairing, longest: F64) -> Pairing {
-  if found.leash() > longest { panic("a pairing should respect an accepted leash") }
+  is_respected = found.leash() <= longest
+  if not is_respected { panic("a pairing should respect an accepted leash") }
   found
 }
 
 spec fn is_path(points: [Point]) -> Bool {
-  points.size > 0 and every point in points {
-    point.x.abs() <= 1e307 and point.y.abs() <= 1e307 and point.z.abs() <= 1e307
-  }
+  points.size > 0 and every point in points { is_point(point) }
+}
+
+spec fn is_point(point: Point) -> Bool {
+  point.x.abs() <= 1e307 and point.y.abs() <= 1e307 and point.z.abs() <= 1e307
 }
 
 fn checked_scene(person: [Point], dog: [Point]) -> Scene fails InputError {
+  // An error blames a path or a point that really is at fault.
+  claim if fails :empty_path(walker) {
+    (if walker is :person { person } else { dog }).is_empty()
+  }
+
+  claim if fails :bad_point(walker, index) {
+    (if walker is :person { person } else { dog }).get(index) is some(point) and not is_point(point)
+  }
+
   check_not_empty(person.size, dog.size)
   if person.find_where(is_out_of_range) is some(index) { fail :bad_point(:person, index) }
   if dog.find_where(is_out_of_range) is some(index) { fail :bad_point(:dog, index) }

@@ -31,6 +31,11 @@ pub spec fn Pairing.is_sound(self, person: [Point], dog: [Point]) -> Bool {
     and is_first_widest(@pairs, @tautest)
 }
 
+// Nobody stops between two points. So in a sound pairing, each step is a single hop.
+pub spec fn Pairing.is_at_vertices(self) -> Bool {
+  every pair in @pairs { pair.person.fraction == 0.0 and pair.dog.fraction == 0.0 }
+}
+
 pub spec fn is_first_widest(pairs: [Pair], tautest: Pair) -> Bool {
   (every pair in pairs { pair.gap <= tautest.gap }) and any k in 0..pairs.size {
     identical(pairs[k], tautest) and every earlier in 0..k { pairs[earlier].gap < tautest.gap }

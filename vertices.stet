@@ -11,14 +11,14 @@ const grid_bits = 59
 
 pub fn closest_pairing(person: [Point], dog: [Point], scene: Scene) -> Pairing {
   proved require scene.has_sizes(person.size, dog.size)
-  claim result.is_sound(person, dog)
+  claim result.is_sound(person, dog) and result.is_at_vertices()
 
   measure(person, dog, table.closest_pairing(snap(scene.person), snap(scene.dog)))
 }
 
 pub fn pair_within(person: [Point], dog: [Point], scene: Scene, leash: F64) -> Pairing? {
   proved require scene.has_sizes(person.size, dog.size)
-  claim if result is some(found) { found.is_sound(person, dog) }
+  claim if result is some(found) { found.is_sound(person, dog) and found.is_at_vertices() }
 
   steps = i128(to_steps(scene.padded(leash)))
   hops = try table.pair_within(snap(scene.person), snap(scene.dog), steps * steps)

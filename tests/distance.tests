@@ -117,3 +117,11 @@ test "a precision that floats can't give is refused" {
     expect "{e}" == "for these paths, the precision has to be 1e-13 or more"
   }
 }
+
+test "the finest precision is accepted, and the float just below it isn't" (seed: u32) {
+  var rng = random.new(seed)
+  (person, dog) = (drifting_path(edit rng, 6), drifting_path(edit rng, 6))
+  finest = frechet.rounding(person, dog)
+  expect frechet.distance(person, dog, finest) succeeds
+  expect frechet.distance(person, dog, finest.nextafter(0.0)) fails :bad_precision(finest)
+}
