@@ -1,6 +1,6 @@
 import frechet { Bounds, Point }
 import random
-import ./helpers { along_x, drifting_path, expect_sound, lattice_path, path }
+import ./helpers { along_x, awkward_paths, drifting_path, expect_sound, lattice_path, path }
 import ./model { leash_works }
 
 // Checks all that the bounds promise. The model has no rounding, so there's no tolerance.
@@ -44,26 +44,10 @@ test "longer paths get true bounds" (seed: u32) {
   _ = finest_bounds(drifting_path(edit rng, 20), drifting_path(edit rng, 40))
 }
 
-// Each coordinate is nudged by anything from 1 to less than an epsilon, which makes very short
-// segments, near ties and near misses.
-fn nudged(edit rng: random.Rng, points: [Point], shift: F64, scale: F64) -> List<Point> {
-  points.map(point => {
-    size = (1.0).ldexp(-rng.between(0, 60))
-    Point {
-      x: (point.x + size * rng.normal() + shift) * scale,
-      y: (point.y + size * rng.normal()) * scale,
-      z: point.z * scale,
-    }
-  })
-}
-
 test "awkward floats get true bounds, at any scale and place" (seed: u32) {
   var rng = random.new(seed)
-  scale = [1.0, 0.1, 1e-150, 1e-300, 1e-320, 1e150, 1e298][rng.below(7)]
-  shift = if rng.chance(0.5) { 0.0 } else { 5e6 }
-  a = lattice_path(edit rng, 7)
-  b = if rng.chance(0.5) { a } else { lattice_path(edit rng, 7) }
-  _ = finest_bounds(nudged(edit rng, a, shift, scale), nudged(edit rng, b, shift, scale))
+  (person, dog) = awkward_paths(edit rng, 7)
+  _ = finest_bounds(person, dog)
 }
 
 test "the largest and smallest coordinates can be mixed" {

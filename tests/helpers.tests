@@ -25,6 +25,44 @@ pub fn drifting_path(edit rng: random.Rng, max_size: Int) -> List<Point> {
   })
 }
 
+// Each coordinate is nudged by anything from 1 to less than an epsilon, which makes very short
+// segments, near ties and near misses.
+fn nudged(edit rng: random.Rng, points: [Point], shift: F64, scale: F64) -> List<Point> {
+  points.map(point => {
+    size = (1.0).ldexp(-rng.between(0, 60))
+    Point {
+      x: (point.x + size * rng.normal() + shift) * scale,
+      y: (point.y + size * rng.normal()) * scale,
+      z: point.z * scale,
+    }
+  })
+}
+
+// Two nudged lattice paths, at any scale and place. Half the time they're nearly the same path.
+pub fn awkward_paths(edit rng: random.Rng, max_size: Int) -> (List<Point>, List<Point>) {
+  scale = [1.0, 0.1, 1e-150, 1e-300, 1e-320, 1e150, 1e298][rng.below(7)]
+  shift = if rng.chance(0.5) { 0.0 } else { 5e6 }
+  a = lattice_path(edit rng, max_size)
+  b = if rng.chance(0.5) { a } else { lattice_path(edit rng, max_size) }
+  (nudged(edit rng, a, shift, scale), nudged(edit rng, b, shift, scale))
+}
+
+// Narrows two leashes down to the neighboring floats of which only the second works. If even a
+// leash of 0 works, both are 0.
+pub fn threshold(below: F64, above: F64, works: fn(F64) -> Bool) -> (F64, F64) {
+  var short = max(below, 0.0).bits(), enough = above.bits()
+  expect works(above)
+  if short == 0 and works(0.0) { return (0.0, 0.0) }
+
+  expect not works(F64.from_bits(short))
+  while enough - short > 1 {
+    middle = short + (enough - short) / 2
+    if works(F64.from_bits(middle)) { enough = middle } else { short = middle }
+  }
+
+  (F64.from_bits(short), F64.from_bits(enough))
+}
+
 pub fn plain_gap(a: Point, b: Point) -> F64 { (a.x - b.x).hypot(a.y - b.y).hypot(a.z - b.z) }
 
 // Checks all that a pairing promises, apart from how long its leash is.

@@ -9,8 +9,7 @@ import frechet { Point }
 type Exact = List<Integer>
 
 pub fn leash_works(person: [Point], dog: [Point], leash: F64) -> Bool {
-  numbers = (person + dog).flat_map(point => [point.x, point.y, point.z]) + [leash]
-  unit = numbers.map(number => number.frexp().1).min() else panic("there's the leash")
+  unit = common_unit(person + dog, [leash])
   paths = [exact_path(person, unit), exact_path(dog, unit)]
   squared_leash = square(exactly(leash, unit))
 
@@ -70,6 +69,31 @@ fn can_precede(a: Chord, b: Chord) -> Bool {
     or square(rest).compare(a.spread.mul(b.spread).mul_int(4)) <= 0
 }
 
+// The same question in vertex-only mode, answered by marking every cell that can be hopped to.
+pub fn leash_works_at_vertices(person: [Point], dog: [Point], leash: F64) -> Bool {
+  unit = common_unit(person + dog, [leash])
+  (rows, columns) = (exact_path(person, unit), exact_path(dog, unit))
+  squared_leash = square(exactly(leash, unit))
+
+  var reached = Set.of([(-1, -1)])
+  for i, a in rows {
+    for j, b in columns {
+      if [(i - 1, j), (i, j - 1), (i - 1, j - 1)].any(cell => reached.has(cell))
+          and dot(minus(a, b), minus(a, b)).compare(squared_leash) <= 0 {
+        reached.add((i, j))
+      }
+    }
+  }
+
+  reached.has((rows.size - 1, columns.size - 1))
+}
+
+// Returns a unit in which all these numbers are whole.
+fn common_unit(points: [Point], lengths: [F64]) -> Int {
+  numbers = points.flat_map(point => [point.x, point.y, point.z]) + lengths
+  numbers.map(number => number.frexp().1).min() else panic("there's a number")
+}
+
 // A single point is repeated, so that the path has a segment.
 fn exact_path(points: [Point], unit: Int) -> List<Exact> {
   path = points.map(point => [point.x, point.y, point.z].map(number => exactly(number, unit)))
@@ -92,4 +116,11 @@ test "the model is exact to the last bit" {
   expect leash_works(line, doubles_back, 5.0) and leash_works(doubles_back, line, 5.0)
   expect not leash_works(line, doubles_back, (5.0).nextafter(0.0))
   expect not leash_works(doubles_back, line, (5.0).nextafter(0.0))
+}
+
+test "the vertex-only model is too" {
+  line = [Point { x: 0.0, y: 0.0 }, Point { x: 20.0, y: 0.0 }]
+  beside = [0.0, 4.0, 20.0].map(x => Point { x, y: 3.0 })
+  expect leash_works_at_vertices(line, beside, 5.0) and leash_works_at_vertices(beside, line, 5.0)
+  expect not leash_works_at_vertices(line, beside, (5.0).nextafter(0.0))
 }

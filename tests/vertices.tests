@@ -1,6 +1,7 @@
 import frechet { GridPoint, Point }
 import random
-import ./helpers { expect_sound, lattice_path, path }
+import ./helpers { awkward_paths, drifting_path, expect_sound, lattice_path, path, threshold }
+import ./model { leash_works_at_vertices }
 
 fn whole(n: F64) -> Int { n.to_int() else panic("it's on the lattice") }
 
@@ -15,6 +16,27 @@ fn moved(points: [Point], exponent: Int) -> List<Point> {
     y: (point.y + 1e9).ldexp(exponent),
     z: point.z.ldexp(exponent),
   })
+}
+
+// Checks both calls against the model that has no rounding.
+fn expect_least(person: [Point], dog: [Point]) {
+  rounding = frechet.rounding(person, dog)
+  pairing = frechet.vertex_distance(person, dog)
+  expect_sound(person, dog, pairing)
+
+  // This also checks that the true distance is within the rounding of the pairing's leash.
+  (short, enough) = threshold(pairing.leash() - rounding, pairing.leash() + rounding, leash => {
+    leash_works_at_vertices(person, dog, leash)
+  })
+
+  expect frechet.vertex_within(person, dog, enough) == pairing
+  expect short < rounding or frechet.vertex_within(person, dog, short - rounding) is none
+
+  // These may get either verdict, but an accepted one still comes with the best pairing.
+  for share in [0.05, 0.1, 0.2, 0.5, 0.9] {
+    found = frechet.vertex_within(person, dog, max(short - share * rounding, 0.0))
+    expect found is none or found == pairing
+  }
 }
 
 test "the two hop from point to point" {
@@ -42,6 +64,39 @@ test "floats agree with the exact answer, at any scale" (seed: u32) {
   expect (pairing.leash() - exact).abs() <= rounding
   expect frechet.vertex_within(person, dog, exact) == pairing
   expect exact == 0.0 or frechet.vertex_within(person, dog, exact - rounding) is none
+}
+
+test "points that the inner grid has to round get the least distance" (seed: u32) {
+  var rng = random.new(seed)
+  (person, dog) = awkward_paths(edit rng, 7)
+  expect_least(person, dog)
+}
+
+test "so do longer paths" (seed: u32) {
+  var rng = random.new(seed)
+  expect_least(drifting_path(edit rng, 15), drifting_path(edit rng, 15))
+}
+
+test "a near tie goes to the closer point, until it's lost in the rounding" {
+  lean = each(-1.0, 1.0) * (1.0).ldexp(-each(36..54))
+
+  // The dog's middle point is all but halfway between the person's two, on a slant.
+  person = [Point { x: 0.1, y: 0.2, z: 0.3 }, Point { x: 0.7, y: 1.6, z: 0.5 }]
+  dog = [person[0], Point { x: 0.4, y: 0.9 + lean, z: 0.4 }, person[1]]
+  expect_least(person, dog)
+  expect_least(dog, person)
+  if lean.abs() > frechet.rounding(person, dog) {
+    expect frechet.vertex_distance(person, dog).tautest.person.vertex
+      == if lean > 0.0 { 1 } else { 0 }
+  }
+}
+
+test "the largest and smallest coordinates can be mixed" {
+  far = frechet.max_coordinate
+  corners = [Point { x: far, y: far, z: far }, Point { x: -far, y: -far, z: -far }]
+  expect_least(corners, corners.reversed())
+  expect_least(path([(0.0, 0.0), (5e-324, 0.0), (far, 0.0)]), path([(1e-100, 1.0), (far, 0.0)]))
+  expect_least(path([(far, 0.0), (far, 5e-324)]), path([(far, 1e-300)]))
 }
 
 test "rounding follows the size of the paths, and not where they are" {
