@@ -1,6 +1,6 @@
 import frechet { Pairing, Point }
 import random
-import ./helpers { along_x, expect_sound, lattice_path, path }
+import ./helpers { along_x, awkward_paths, expect_sound, lattice_path, path, threshold }
 import ./model { leash_works }
 
 // Also checks the pairing that comes with an accepted leash.
@@ -92,5 +92,20 @@ test "the verdict is the exact model's, up to rounding" (seed: u32) {
     } else {
       expect not leash_works(person, dog, leash)
     }
+  }
+}
+
+test "the shortest float that's long enough is accepted, at any scale and place" (seed: u32) {
+  var rng = random.new(seed)
+  (person, dog) = awkward_paths(edit rng, 5)
+  rounding = frechet.rounding(person, dog)
+  bounds = frechet.distance(person, dog, rounding)
+  (short, enough) = threshold(bounds.low, bounds.high, leash => leash_works(person, dog, leash))
+  expect is_accepted(person, dog, enough)
+  expect short < rounding or not is_accepted(person, dog, short - rounding)
+
+  // These may get either verdict. They're where the search and the way back could disagree.
+  for step in 1..20 {
+    _ = is_accepted(person, dog, max(short - F64(step) * rounding / 64.0, 0.0))
   }
 }

@@ -4,7 +4,7 @@
 // vertices. The model tries every such series, in integers of any size.
 
 import big { Integer }
-import frechet { Point }
+import frechet { Pair, Point, Position }
 
 type Exact = List<Integer>
 
@@ -86,6 +86,28 @@ pub fn leash_works_at_vertices(person: [Point], dog: [Point], leash: F64) -> Boo
   }
 
   reached.has((rows.size - 1, columns.size - 1))
+}
+
+// Whether a pair's gap is within the tolerance of the true distance between its two positions.
+pub fn is_true_gap(person: [Point], dog: [Point], pair: Pair, tolerance: F64) -> Bool {
+  unit = common_unit(person + dog, [pair.gap, tolerance])
+  fraction_unit = common_unit([], [pair.person.fraction, pair.dog.fraction, 1.0])
+  between = minus(
+    exact_place(exact_path(person, unit), pair.person, fraction_unit),
+    exact_place(exact_path(dog, unit), pair.dog, fraction_unit),
+  )
+
+  one = exactly(1.0, fraction_unit)
+  (gap, slack) = (exactly(pair.gap, unit).mul(one), exactly(tolerance, unit).mul(one))
+  dot(between, between).compare(square(gap.add(slack))) <= 0
+    and (pair.gap <= tolerance or dot(between, between).compare(square(gap.sub(slack))) >= 0)
+}
+
+// The result's unit is the path's times the fraction's.
+fn exact_place(path: [Exact], position: Position, fraction_unit: Int) -> Exact {
+  (from, to) = (path[position.vertex], path[min(position.vertex + 1, path.size - 1)])
+  (one, share) = (exactly(1.0, fraction_unit), exactly(position.fraction, fraction_unit))
+  List.filled_by(3, axis => from[axis].mul(one.sub(share)).add(to[axis].mul(share)))
 }
 
 // Returns a unit in which all these numbers are whole.
