@@ -4,6 +4,7 @@ import ./pairing {
   Fraction, Pair, Pairing, Point, Position, are_measured, at_vertex, goes_forward, on_segment,
   pair_of, pairing_of,
 }
+import ./space/map { is_blocked }
 import ./space/reach { Reach }
 import ./space/route
 import ./space/scene { Scene }
@@ -16,7 +17,7 @@ pub data Bounds { low: F64, high: F64, pairing: Pairing }
 
 pub fn pair_within(person: [Point], dog: [Point], scene: Scene, leash: F64) -> Pairing? {
   proved require scene.has_sizes(person.size, dog.size)
-  claim if result is some(found) { found.is_sound(person, dog) }
+  claim if result is some(found) { found.is_sound(person, dog) } else { is_blocked(scene, leash) }
 
   if person == dog { return in_step(person, dog) }
 
@@ -28,6 +29,7 @@ pub fn pair_within(person: [Point], dog: [Point], scene: Scene, leash: F64) -> P
 pub fn bounds(person: [Point], dog: [Point], scene: Scene, precision: F64) -> Bounds {
   proved require scene.has_sizes(person.size, dog.size)
   claim result.pairing.is_sound(person, dog)
+    and is_ruled_out(scene, gap_at_ends(person, dog), result.low)
 
   if person == dog {
     return Bounds { low: 0.0, high: 0.0, pairing: in_step(person, dog) }
@@ -35,9 +37,11 @@ pub fn bounds(person: [Point], dog: [Point], scene: Scene, precision: F64) -> Bo
 
   // The rest of the precision is for the padding of the search, and of the upper bound.
   goal = precision - scene.rounding() / 2.0
-  at_ends = max(first_pair(person, dog).gap, last_pair(person, dog).gap)
+  at_ends = gap_at_ends(person, dog)
   var bracket = first_bracket(scene, at_ends, goal)
   while bracket.enough - bracket.low > goal {
+    invariant is_ruled_out(scene, at_ends, bracket.low)
+
     leash = bracket.low + (bracket.enough - bracket.low) / 2.0
     match reach.explore(scene, leash) {
       some(reached) => bracket = Bracket { low: bracket.low, enough: leash, reached }
@@ -49,14 +53,29 @@ pub fn bounds(person: [Point], dog: [Point], scene: Scene, precision: F64) -> Bo
   Bounds { low: bracket.low, high: pairing.leash() + scene.padding(), pairing }
 }
 
+// `low` is 0, or what the ends alone need less the padding, or a leash that no walk gets through
+// on.
+pub spec fn is_ruled_out(scene: Scene, at_ends: F64, low: F64) -> Bool {
+  low == 0.0 or identical(low, at_ends - scene.padding()) or is_blocked(scene, low)
+}
+
+// Every pairing needs this much, since it has both beginnings and both ends.
+pub fn gap_at_ends(person: [Point], dog: [Point]) -> F64 {
+  max(first_pair(person, dog).gap, last_pair(person, dog).gap)
+}
+
 // The distance is at least `low`, and the search got through with the leash `enough`.
 data Bracket { low: F64, enough: F64, reached: Reach }
 
 // Doubles the leash that the ends need until it's enough. A long leash reaches more of the map, so
 // it's cheaper to come up from below.
 fn first_bracket(scene: Scene, at_ends: F64, goal: F64) -> Bracket {
+  claim is_ruled_out(scene, at_ends, result.low)
+
   var low = max(at_ends - scene.padding(), 0.0), leash = at_ends
   loop {
+    invariant is_ruled_out(scene, at_ends, low)
+
     if reach.explore(scene, leash) is some(reached) {
       return Bracket { low, enough: leash, reached }
     }

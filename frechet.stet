@@ -9,6 +9,7 @@ import ./continuous
 import ./grid/point as grid_point
 import ./grid/table
 import ./pairing
+import ./space/map
 import ./space/scene { Scene }
 import ./vertices
 
@@ -58,6 +59,8 @@ pub fn within(person: [Point], dog: [Point], leash: F64) -> Pairing? fails Input
     found.is_sound(person, dog) and found.leash() <= leash + rounding(person, dog)
   }
 
+  claim if succeeds and result is none { map.is_blocked(Scene(person, dog), leash) }
+
   scene = checked_scene(person, dog)
   check_leash(leash)
   respecting(try continuous.pair_within(person, dog, scene, leash), leash + scene.rounding())
@@ -70,6 +73,10 @@ pub fn distance(person: [Point], dog: [Point], precision: F64) -> Bounds fails I
   claim if succeeds { result.pairing.is_sound(person, dog) }
   claim if succeeds { result.high - result.low <= precision }
   claim if succeeds { 0.0 <= result.low <= result.pairing.leash() <= result.high }
+  claim if succeeds {
+    continuous.is_ruled_out(Scene(person, dog), continuous.gap_at_ends(person, dog), result.low)
+  }
+
   claim if fails :bad_precision(finest) { identical(finest, rounding(person, dog)) }
 
   scene = checked_scene(person, dog)

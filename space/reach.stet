@@ -4,8 +4,11 @@
 // that's within the leash is convex, so only its edges matter. The search takes the person's
 // vertices in order, and visits just the cells that can be reached.
 
+part proofs/reach
+
+import ./map { Entry, gets_through, is_blocked, span_near }
 import ./scene { Scene }
-import ./segment { segment_at, segment_count }
+import ./segment { Span, segment_at, segment_count }
 
 // A run of the dog's segments that can be reached. The first can be reached from the fraction `low`
 // on, and the others from their starts, in each case for as far as the leash goes.
@@ -20,10 +23,17 @@ pub type Row { pub readonly vertex: Size, stretches: List<Stretch> }
 
 // Returns the first fraction of one of the dog's segments that can be reached.
 pub fn Row.low_on(self, segment: Size) -> F64? {
+  claim if @is_ordered() and result is none {
+    every stretch in @stretches { not (stretch.first <= segment <= stretch.last) }
+  }
+
   @stretches.get(@stretches.partition_point(stretch => stretch.last < segment))?.low_on(segment)
 }
 
 fn Row.add(edit self, stretch: Stretch) {
+  claim @vertex == old @vertex
+  claim if (old self).has_room_for(stretch) { @is_extended(old self, stretch) }
+
   if edit @stretches.last() is some(before)
       and before.last + 1 == stretch.first
       and stretch.low == 0.0 {
@@ -35,6 +45,10 @@ fn Row.add(edit self, stretch: Stretch) {
 
 // Returns the row for the person's next vertex.
 pub fn Row.next(self, scene: Scene, squared_leash: F64) -> Row {
+  spec is_complete = @is_complete(scene, squared_leash)
+  claim result.vertex == @vertex + 1
+  claim if is_complete { result.is_complete(scene, squared_leash) }
+
   walked = segment_at(scene.person, @vertex)
   var row = Row { vertex: @vertex + 1, stretches: [] }
   var column = 0, ahead = 0  // `ahead` is the first stretch that doesn't end before `column`.
@@ -43,8 +57,27 @@ pub fn Row.next(self, scene: Scene, squared_leash: F64) -> Row {
   var person_low: F64? = none
 
   while column < segment_count(scene.dog) {
+    invariant row.vertex == @vertex + 1 and 0 <= column and 0 <= ahead <= @stretches.size
+    invariant every k in 0..ahead { @stretches[k].last < column }
+    invariant if is_complete { row.is_ordered() and row.ends_before(column) }
+    invariant if is_complete { row.misses_nothing(scene, squared_leash, column) }
+    invariant if is_complete {
+      is_no_later(person_low, earliest_person(scene, squared_leash, @vertex, column))
+    }
+
     while ahead < @stretches.size and @stretches[ahead].last < column { ahead += 1 }
     stretch = @stretches.get(ahead)
+    spec next_entry = if stretch is some(entry) {
+      max(column, entry.first)
+    } else {
+      segment_count(scene.dog)
+    }
+
+    prove if is_complete {
+      every j in column..next_entry { earliest_dog(scene, squared_leash, @vertex, j) is none }
+    }
+
+    proof if is_complete { no_way_in(scene, squared_leash, @vertex, column, next_entry) }
     if person_low is none { column = max(column, stretch?.first else break) }
 
     // Where nothing is out of range, the dog can run on while the person finishes the segment.
@@ -55,6 +88,10 @@ pub fn Row.next(self, scene: Scene, squared_leash: F64) -> Row {
     }
 
     if open > 0 {
+      proof if is_complete and (stretch is none or column + open <= next_entry) {
+        no_way_in(scene, squared_leash, @vertex, column, column + open)
+      }
+
       row.add(Stretch { first: column, low: 0.0, last: column + open - 1 })
       column += open
       if stretch is some(entry) and entry.first < column { person_low = 0.0 }
@@ -63,6 +100,10 @@ pub fn Row.next(self, scene: Scene, squared_leash: F64) -> Row {
 
     // Someone who starts a segment in this cell can go to any part of it that's close enough.
     dog_low = stretch?.low_on(column)
+    prove if is_complete {
+      is_no_later(dog_low, earliest_dog(scene, squared_leash, @vertex, column))
+    }
+
     dog_from = if person_low is none { dog_low } else { 0.0 }
     person_from = if dog_low is none { person_low } else { 0.0 }
 
@@ -90,6 +131,8 @@ pub type Reach { pub readonly squared_leash: F64, pub readonly kept: List<Row> }
 // Returns none unless a forward route leads from both beginnings to both ends. The leash is in the
 // caller's units.
 pub fn explore(scene: Scene, leash: F64) -> Reach? {
+  claim if result is none { is_blocked(scene, leash) }
+
   squared_leash = scene.padded(leash) * scene.padded(leash)
   (row_count, last_column) = (segment_count(scene.person), segment_count(scene.dog) - 1)
   person_end = scene.person[scene.person.size - 1]
@@ -101,11 +144,17 @@ pub fn explore(scene: Scene, leash: F64) -> Reach? {
   var row = Row { vertex: 0, stretches: [Stretch { first: 0, low: 0.0, last: 0 }] }
   var kept = List<Row>()
   for vertex in 0..row_count {
+    invariant row.vertex == vertex and row.is_complete(scene, squared_leash)
+
     if vertex % stride == 0 { kept.push(row) }
     row = row.next(scene, squared_leash)
-    if row.stretches.is_empty() { return none }
+    if row.stretches.is_empty() {
+      proof none_gets_past(scene, squared_leash, row.vertex)
+      return none
+    }
   }
 
+  proof ends_in_last_cell(scene, squared_leash)
   if row.low_on(last_column) is none { return none }
   Reach { squared_leash, kept }
 }

@@ -33,6 +33,14 @@ pub fn Segment.squared_distance(self, point: Vector) -> F64 {
 
 // Returns the part of the segment that the leash reaches from a point.
 pub fn Segment.span_near(self, point: Vector, squared_leash: F64) -> Span? {
+  claim if result is some(span) { 0.0 <= span.low <= span.high <= 1.0 }
+
+  // A segment whose ends are both in range is in range all the way along.
+  claim if (point - @start).length_squared() <= squared_leash
+      and (point - @end).length_squared() <= squared_leash {
+    result == Span { low: 0.0, high: 1.0 }
+  }
+
   from_start = point - @start
   starts_near = from_start.length_squared() <= squared_leash
   if starts_near and (point - @end).length_squared() <= squared_leash { return whole }

@@ -1,0 +1,82 @@
+// What it means for a leash to get through the map. Only claims use this, and it says nothing of
+// how the map is searched.
+
+import ./scene { Scene, Vector }
+import ./segment { Span, segment_at, segment_count }
+
+// The moment at which a walk comes into a cell. The person is a fraction of the way along their
+// segment `row`, and the dog along its segment `column`.
+pub data Entry { row: Size, column: Size, person: F64, dog: F64 }
+
+// No forward walk stays within the leash, which is in the caller's units.
+pub spec fn is_blocked(scene: Scene, leash: F64) -> Bool {
+  every walk: List<Entry> {
+    not gets_through(scene, scene.padded(leash) * scene.padded(leash), walk)
+  }
+}
+
+// The walk leads from both beginnings to both ends, a cell at a time.
+pub spec fn gets_through(scene: Scene, squared_leash: F64, walk: [Entry]) -> Bool {
+  walk.size > 0
+    and walk[0] == Entry { row: 0, column: 0, person: 0.0, dog: 0.0 }
+    and is_in(span_near(scene.dog, 0, scene.person, 0, squared_leash), 0.0)
+    and (every k in 1..walk.size { is_crossing(scene, squared_leash, walk[k - 1], walk[k]) })
+    and walk[walk.size - 1].row == segment_count(scene.person)
+    and walk[walk.size - 1].column == segment_count(scene.dog) - 1
+    and walk[walk.size - 1].dog == 1.0
+}
+
+// One walker passes a vertex. The other hasn't backed up, and is within the leash of that vertex.
+pub spec fn is_crossing(scene: Scene, squared_leash: F64, from: Entry, to: Entry) -> Bool {
+  if from.row >= segment_count(scene.person) or to.column >= segment_count(scene.dog) {
+    return false
+  }
+
+  if to.row == from.row + 1 and to.column == from.column {
+    to.person == 0.0
+      and from.dog <= to.dog
+      and is_in(span_near(scene.dog, to.column, scene.person, to.row, squared_leash), to.dog)
+  } else {
+    to.row == from.row
+      and to.column == from.column + 1
+      and to.dog == 0.0
+      and from.person <= to.person
+      and is_in(span_near(scene.person, to.row, scene.dog, to.column, squared_leash), to.person)
+  }
+}
+
+// The part of a path's segment that's within the leash of a vertex of the other path. This is the
+// search's own geometry, which is only tested. A path of one point starts and ends at that point.
+pub spec fn span_near(
+  path: [Vector],
+  index: Int,
+  other: [Vector],
+  vertex: Int,
+  squared_leash: F64,
+) -> Span? {
+  opaque
+
+  if not (0 <= index < path.size and 0 <= vertex and other.size > 0) { return none }
+  segment_at(path, index).span_near(other[min(vertex, other.size - 1)], squared_leash)
+}
+
+pub spec fn is_in(span: Span?, fraction: F64) -> Bool {
+  span is some(part) and part.low <= fraction <= part.high
+}
+
+// If a slip above left no walk that could get through, every leash would count as blocked, and the
+// claims that use this would say nothing. Here's one in which each walker passes a vertex.
+pub proof fn is_not_always_blocked(scene: Scene, squared_leash: F64) {
+  require scene.has_sizes(2, 3)
+  require every a in scene.person {
+    every b in scene.dog {
+      (a - b).length_squared() <= squared_leash and (b - a).length_squared() <= squared_leash
+    }
+  }
+
+  claim gets_through(scene, squared_leash, [
+    Entry { row: 0, column: 0, person: 0.0, dog: 0.0 },
+    Entry { row: 0, column: 1, person: 0.5, dog: 0.0 },
+    Entry { row: 1, column: 1, person: 0.0, dog: 1.0 },
+  ])
+}
