@@ -54,6 +54,7 @@ InputError is Shown {
 
 // Returns a pairing that respects the leash up to rounding, or none if the leash is too short.
 pub fn within(person: [Point], dog: [Point], leash: F64) -> Pairing? fails InputError {
+  claim terminates
   claim fails == not (is_path(person) and is_path(dog) and leash >= 0.0)
   claim if succeeds and result is some(found) {
     found.is_sound(person, dog) and found.leash() <= leash + rounding(person, dog)
@@ -106,20 +107,26 @@ pub fn rounding(person: [Point], dog: [Point]) -> F64 fails InputError {
 // Vertex-only mode, where the two hop from point to point. Returns the best pairing, whose
 // `leash()` is the distance, up to rounding.
 pub fn vertex_distance(person: [Point], dog: [Point]) -> Pairing fails InputError {
+  claim terminates
   claim fails == not (is_path(person) and is_path(dog))
   claim if succeeds { result.is_sound(person, dog) and result.is_at_vertices() }
+  claim if succeeds { vertices.is_best_on_grid(Scene(person, dog), result) }
 
   vertices.closest_pairing(person, dog, checked_scene(person, dog))
 }
 
 // Like `vertex_distance`, but returns none if the leash is too short.
 pub fn vertex_within(person: [Point], dog: [Point], leash: F64) -> Pairing? fails InputError {
+  claim terminates
   claim fails == not (is_path(person) and is_path(dog) and leash >= 0.0)
   claim if succeeds and result is some(found) {
     found.is_sound(person, dog)
       and found.is_at_vertices()
       and found.leash() <= leash + rounding(person, dog)
+      and vertices.is_best_on_grid(Scene(person, dog), found)
   }
+
+  claim if succeeds and result is none { vertices.is_blocked_on_grid(Scene(person, dog), leash) }
 
   scene = checked_scene(person, dog)
   check_leash(leash)

@@ -1,9 +1,9 @@
 // Vertex-only mode for float points. They're put on an integer grid that's much finer than a
 // float's own rounding, and paired by the exact search.
 
-import ./grid/point { GridPoint }
+import ./grid/point { GridPoint, exact_gap }
 import ./grid/table { GridPairing }
-import ./pairing { Pairing, Point, at_vertex, pair_of, pairing_of }
+import ./pairing { Pair, Pairing, Point, at_vertex, pair_of, pairing_of }
 import ./space/scene { Scene, Vector }
 
 // A scene's coordinates are within ±1, and 2^59 is the largest power of two that's a Coordinate.
@@ -12,6 +12,7 @@ const grid_bits = 59
 pub fn closest_pairing(person: [Point], dog: [Point], scene: Scene) -> Pairing {
   proved require scene.has_sizes(person.size, dog.size)
   claim result.is_sound(person, dog) and result.is_at_vertices()
+  claim is_best_on_grid(scene, result)
 
   measure(person, dog, table.closest_pairing(snap(scene.person), snap(scene.dog)))
 }
@@ -19,10 +20,34 @@ pub fn closest_pairing(person: [Point], dog: [Point], scene: Scene) -> Pairing {
 pub fn pair_within(person: [Point], dog: [Point], scene: Scene, leash: F64) -> Pairing? {
   proved require scene.has_sizes(person.size, dog.size)
   claim if result is some(found) { found.is_sound(person, dog) and found.is_at_vertices() }
+  claim if result is some(found) {
+    is_best_on_grid(scene, found)
+  } else {
+    is_blocked_on_grid(scene, leash)
+  }
 
-  steps = i128(to_steps(scene.padded(leash)))
-  hops = try table.pair_within(snap(scene.person), snap(scene.dog), steps * steps)
+  hops = try table.pair_within(snap(scene.person), snap(scene.dog), squared_steps(scene, leash))
   measure(person, dog, hops)
+}
+
+// With the points on the grid, every pairing needs as long a leash as any of these pairs does.
+pub spec fn is_best_on_grid(scene: Scene, pairing: Pairing) -> Bool {
+  (person, dog) = (snap(scene.person), snap(scene.dog))
+  every pair in pairing.pairs {
+    person.get(pair.person.vertex) is some(a)
+      and dog.get(pair.dog.vertex) is some(b)
+      and table.every_pairing_needs(person, dog, exact_gap(a, b))
+  }
+}
+
+// With the points on the grid, every pairing needs more than the leash and its padding.
+pub spec fn is_blocked_on_grid(scene: Scene, leash: F64) -> Bool {
+  table.every_pairing_needs(snap(scene.person), snap(scene.dog), squared_steps(scene, leash) + 1)
+}
+
+fn squared_steps(scene: Scene, leash: F64) -> i128 {
+  steps = i128(to_steps(scene.padded(leash)))
+  steps * steps
 }
 
 fn snap(path: [Vector]) -> List<GridPoint> {

@@ -23,6 +23,8 @@ pub fn trace(scene: Scene, reach: Reach) -> List<Size> {
     invariant route[route.size - 1] == at.segment
 
     while rows[rows.size - 1].vertex < vertex {
+      decreases vertex - rows[rows.size - 1].vertex
+
       rows.push(rows[rows.size - 1].next(scene, reach.squared_leash))
     }
 
