@@ -18,6 +18,7 @@ pub data Bounds { low: F64, high: F64, pairing: Pairing }
 pub fn pair_within(person: [Point], dog: [Point], scene: Scene, leash: F64) -> Pairing? {
   proved require scene.has_sizes(person.size, dog.size)
   claim if result is some(found) { found.is_sound(person, dog) } else { is_blocked(scene, leash) }
+  claim if person == dog { result is some(found) and found.is_in_step() }
 
   if person == dog { return in_step(person, dog) }
 
@@ -30,6 +31,7 @@ pub fn bounds(person: [Point], dog: [Point], scene: Scene, precision: F64) -> Bo
   proved require scene.has_sizes(person.size, dog.size)
   claim result.pairing.is_sound(person, dog)
     and is_ruled_out(scene, gap_at_ends(person, dog), result.low)
+  claim if person == dog { result.pairing.is_in_step() }
 
   if person == dog {
     return Bounds { low: 0.0, high: 0.0, pairing: in_step(person, dog) }

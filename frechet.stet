@@ -61,6 +61,7 @@ pub fn within(person: [Point], dog: [Point], leash: F64) -> Pairing? fails Input
   }
 
   claim if succeeds and result is none { map.is_blocked(Scene(person, dog), leash) }
+  claim if succeeds and identical(person, dog) { result is some(found) and found.is_in_step() }
 
   scene = checked_scene(person, dog)
   check_leash(leash)
@@ -79,6 +80,7 @@ pub fn distance(person: [Point], dog: [Point], precision: F64) -> Bounds fails I
   }
 
   claim if fails :bad_precision(finest) { identical(finest, rounding(person, dog)) }
+  claim if succeeds and identical(person, dog) { result.pairing.is_in_step() }
 
   scene = checked_scene(person, dog)
   is_possible = precision >= scene.rounding()  // A NaN isn't.
@@ -111,6 +113,7 @@ pub fn vertex_distance(person: [Point], dog: [Point]) -> Pairing fails InputErro
   claim fails == not (is_path(person) and is_path(dog))
   claim if succeeds { result.is_sound(person, dog) and result.is_at_vertices() }
   claim if succeeds { vertices.is_best_on_grid(Scene(person, dog), result) }
+  claim if succeeds and identical(person, dog) { result.is_in_step() }
 
   vertices.closest_pairing(person, dog, checked_scene(person, dog))
 }
@@ -127,6 +130,7 @@ pub fn vertex_within(person: [Point], dog: [Point], leash: F64) -> Pairing? fail
   }
 
   claim if succeeds and result is none { vertices.is_blocked_on_grid(Scene(person, dog), leash) }
+  claim if succeeds and identical(person, dog) { result is some(found) and found.is_in_step() }
 
   scene = checked_scene(person, dog)
   check_leash(leash)
@@ -140,6 +144,7 @@ pub fn grid_distance(person: [GridPoint], dog: [GridPoint]) -> GridPairing fails
   claim terminates
   claim fails == (person.is_empty() or dog.is_empty())
   claim if succeeds { result.is_best(person, dog) }
+  claim if succeeds and person == dog { table.are_in_step(result.pairs) }
 
   check_not_empty(person.size, dog.size)
   table.closest_pairing(person, dog)
@@ -157,6 +162,8 @@ pub fn grid_within(person: [GridPoint], dog: [GridPoint], squared_leash: i128) -
       none => table.every_pairing_needs(person, dog, squared_leash + 1)
     }
   }
+
+  claim if succeeds and person == dog { result is some(found) and table.are_in_step(found.pairs) }
 
   check_not_empty(person.size, dog.size)
   if squared_leash < 0 { fail :bad_leash }

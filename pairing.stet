@@ -36,6 +36,11 @@ pub spec fn Pairing.is_at_vertices(self) -> Bool {
   every pair in @pairs { pair.person.fraction == 0.0 and pair.dog.fraction == 0.0 }
 }
 
+// The two are always at vertices with the same index.
+pub spec fn Pairing.is_in_step(self) -> Bool {
+  @is_at_vertices() and every pair in @pairs { pair.person.vertex == pair.dog.vertex }
+}
+
 pub spec fn is_first_widest(pairs: [Pair], tautest: Pair) -> Bool {
   (every pair in pairs { pair.gap <= tautest.gap }) and any k in 0..pairs.size {
     identical(pairs[k], tautest) and every earlier in 0..k { pairs[earlier].gap < tautest.gap }

@@ -13,6 +13,7 @@ pub fn closest_pairing(person: [Point], dog: [Point], scene: Scene) -> Pairing {
   proved require scene.has_sizes(person.size, dog.size)
   claim result.is_sound(person, dog) and result.is_at_vertices()
   claim is_best_on_grid(scene, result)
+  claim if identical(scene.person, scene.dog) { result.is_in_step() }
 
   measure(person, dog, table.closest_pairing(snap(scene.person), snap(scene.dog)))
 }
@@ -25,6 +26,8 @@ pub fn pair_within(person: [Point], dog: [Point], scene: Scene, leash: F64) -> P
   } else {
     is_blocked_on_grid(scene, leash)
   }
+
+  claim if identical(scene.person, scene.dog) { result is some(found) and found.is_in_step() }
 
   hops = try table.pair_within(snap(scene.person), snap(scene.dog), squared_steps(scene, leash))
   measure(person, dog, hops)

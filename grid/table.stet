@@ -50,13 +50,18 @@ pub spec fn every_pairing_needs(person: [GridPoint], dog: [GridPoint], squared_l
   }
 }
 
-// It's a pairing, the leash is nowhere tauter than at `tautest`, and no other pairing does better.
+// It's a pairing, `tautest` is the first of its widest pairs, and no other pairing does better.
 pub spec fn GridPairing.is_best(self, person: [GridPoint], dog: [GridPoint]) -> Bool {
   is_pairing(person, dog, @pairs)
-    and @pairs.has(@tautest)
+    and @pairs.first_where(pair => pair.squared_gap == @squared_leash()) == @tautest
     and @tautest.squared_gap == @squared_leash()
     and (every pair in @pairs { pair.squared_gap <= @squared_leash() })
     and every_pairing_needs(person, dog, @squared_leash())
+}
+
+// The two are always at the same index.
+pub spec fn are_in_step(pairs: [GridPair]) -> Bool {
+  every pair in pairs { pair.person == pair.dog }
 }
 
 type Cap = i128 where 1 <= it <= max_squared_gap + 1
@@ -103,6 +108,7 @@ fn Row.next(self, person: [GridPoint], dog: [GridPoint], cap: Cap) -> Row {
 pub fn closest_pairing(person: [GridPoint], dog: [GridPoint]) -> GridPairing {
   require person.size > 0, dog.size > 0
   claim result.is_best(person, dog)
+  claim if person == dog { are_in_step(result.pairs) }
 
   pair_within(person, dog, max_squared_gap) else panic("no two points are further apart")
 }
@@ -114,6 +120,8 @@ pub fn pair_within(person: [GridPoint], dog: [GridPoint], limit: i128) -> GridPa
     some(pairing) => pairing.is_best(person, dog) and pairing.squared_leash() <= limit
     none => every_pairing_needs(person, dog, limit + 1) and limit < max_squared_gap
   }
+
+  claim if person == dog { result is some(pairing) and are_in_step(pairing.pairs) }
 
   // This starts from the leash that the ends need, and doubles it until it's enough. So the band is
   // never much wider than it has to be, however generous the limit.
@@ -135,6 +143,8 @@ fn fill_and_trace(person: [GridPoint], dog: [GridPoint], squared_leash: i128) ->
     some(pairing) => pairing.is_best(person, dog) and pairing.squared_leash() <= squared_leash
     none => every_pairing_needs(person, dog, squared_leash + 1) and squared_leash < max_squared_gap
   }
+
+  claim if person == dog { result is some(pairing) and are_in_step(pairing.pairs) }
 
   proof none_is_closer(person, dog)
   proof is_reachable(person, dog, person.size - 1, dog.size - 1)
@@ -170,11 +180,13 @@ fn trace_back(person: [GridPoint], dog: [GridPoint], kept: [Row], cap: Cap) -> L
   proved require distance < cap
   claim is_pairing(person, dog, result)
   claim every pair in result { pair.squared_gap <= distance }
+  claim if person == dog { are_in_step(result) }
 
   var at = pair_at(person, dog, person.size - 1, dog.size - 1)
   var pairs: List<GridPair> = [at]
   for k, kept_row in reverse kept {
     invariant is_way_back(person, dog, pairs) and at == pairs[pairs.size - 1]
+    invariant if person == dog { are_in_step(pairs) }
     invariant if k == 0 { at.person + at.dog == 0 } else { at.person > kept[k - 1].index }
 
     first = kept_row.index + 1
@@ -213,6 +225,7 @@ fn step_back(
   proved require row.index == at.person, row.is_right(person, dog, cap)
   claim is_measured(person, dog, result) and is_hop(result, at)
   claim least(person, dog, result.person, result.dog) <= least(person, dog, at.person, at.dog)
+  claim if person == dog and at.person == at.dog { result.person == result.dog }
 
   (i, j) = (at.person, at.dog)
   if i == 0 { return pair_at(person, dog, 0, j - 1) }

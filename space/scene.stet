@@ -27,6 +27,7 @@ pub type Scene {
 
 pub fn Scene.new(person: [Point], dog: [Point]) -> Scene {
   claim result.has_sizes(person.size, dog.size)
+  claim if identical(person, dog) { identical(result.person, result.dog) }
 
   origin = person[0]
   var low = vec3(0.0, 0.0, 0.0), high = low

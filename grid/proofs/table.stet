@@ -7,6 +7,7 @@ part of table
 spec fn least(person: [GridPoint], dog: [GridPoint], i: Int, j: Int) -> Int {
   decreases max(i + j + 2, 0)
   claim result >= 0
+  claim if person == dog and -1 <= i < person.size and i == j { result == 0 }
 
   if i == -1 and j == -1 { return 0 }
   if not (0 <= i < person.size and 0 <= j < dog.size) { return max_squared_gap + 1 }
