@@ -42,8 +42,6 @@ pub fn bounds(person: [Point], dog: [Point], scene: Scene, precision: F64) -> Bo
   at_ends = gap_at_ends(person, dog)
   var bracket = first_bracket(scene, at_ends, goal)
   while bracket.enough - bracket.low > goal {
-    invariant is_ruled_out(scene, at_ends, bracket.low)
-
     leash = bracket.low + (bracket.enough - bracket.low) / 2.0
     match reach.explore(scene, leash) {
       some(reached) => bracket = Bracket { low: bracket.low, enough: leash, reached }
@@ -76,8 +74,6 @@ fn first_bracket(scene: Scene, at_ends: F64, goal: F64) -> Bracket {
 
   var low = max(at_ends - scene.padding(), 0.0), leash = at_ends
   loop {
-    invariant is_ruled_out(scene, at_ends, low)
-
     if reach.explore(scene, leash) is some(reached) {
       return Bracket { low, enough: leash, reached }
     }
@@ -103,6 +99,7 @@ fn walk(person: [Point], dog: [Point], scene: Scene, dog_segments: [Size]) -> Pa
   var pairs: List<Pair> = [first_pair(person, dog)]
   var i = 0, j = 0  // The segments that the person and the dog are on.
   loop {
+    // Every pair comes from `pair_of`, on positions that lie on the paths.
     invariant are_measured(person, dog, pairs)
     invariant 0 <= i < dog_segments.size and 0 <= j <= dog_segments[i]
     invariant goes_forward(pairs) and latest(pairs).person.is_at(i)

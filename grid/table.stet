@@ -155,6 +155,7 @@ fn fill_and_trace(person: [GridPoint], dog: [GridPoint], squared_leash: i128) ->
   stride = person.size.isqrt()
   var row = Row.before_start(), kept = List<Row>()
   for index in 0..person.size {
+    // `row` has the true costs of the row before `index`.
     invariant row.index == index - 1 and row.is_right(person, dog, cap)
     invariant are_kept(kept, person, dog, cap, index - 1) and (index == 0) == kept.is_empty()
 

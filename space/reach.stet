@@ -67,14 +67,12 @@ pub fn Row.next(self, scene: Scene, squared_leash: F64) -> Row {
 
     while ahead < @stretches.size and @stretches[ahead].last < column { ahead += 1 }
     stretch = @stretches.get(ahead)
+
+    // Before this column, no cell can be entered from this row, so skipping them loses nothing.
     spec next_entry = if stretch is some(entry) {
       max(column, entry.first)
     } else {
       segment_count(scene.dog)
-    }
-
-    prove if is_complete {
-      every j in column..next_entry { earliest_dog(scene, squared_leash, @vertex, j) is none }
     }
 
     proof if is_complete { no_way_in(scene, squared_leash, @vertex, column, next_entry) }
