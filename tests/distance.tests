@@ -59,6 +59,25 @@ test "the largest and smallest coordinates can be mixed" {
   _ = finest_bounds(path([(far, 0.0), (far, 5e-324)]), path([(far, 1e-300)]))
 }
 
+// The first lengths are near the rounding. The squares of the last ones vanish, or nearly do.
+test "a very short segment still counts, and doesn't overflow" {
+  short = (1.0).ldexp(-each(40, 42, 43, 44, 46, 50, 98, 102, 510, 520, 530, 536, 540, 1074))
+  for other in [
+    along_x([-1.0]),
+    along_x([1.0]),
+    path([(0.0, 1.0), (1.0, 1.0), (-1.0, 0.0), (0.0, 1.0)]),
+  ] {
+    for tiny in [
+      along_x([0.0, short]),
+      along_x([0.0, short, -short, 0.0]),
+      path([(0.0, 0.0), (0.0, short), (0.0, 0.5)]),
+    ] {
+      _ = finest_bounds(tiny, other)
+      _ = finest_bounds(other, tiny)
+    }
+  }
+}
+
 // Cuts each segment into equal pieces.
 fn sampled(points: [Point], pieces: Int) -> List<Point> {
   var samples: List<Point> = [points[0]]

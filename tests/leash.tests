@@ -74,6 +74,15 @@ test "jitter doesn't pull the two apart on a long leash" {
   expect pairing_for(person, dog, 100.0).leash() <= 1.5 * frechet.distance(person, dog, 0.01).high
 }
 
+// The inner units are a power of two, so a side just below 1 makes the longest distance in them.
+test "opposite corners of a cube are within a generous leash" {
+  side = (1.0).nextafter(0.0)
+  corners = [Point { x: 0.0, y: 0.0 }, Point { x: side, y: side, z: side }]
+  leash = each(1.74, 1e300, F64.infinity())
+  expect is_accepted(corners, corners.reversed(), leash)
+  expect frechet.vertex_within(corners, corners.reversed(), leash) is not none
+}
+
 test "a leash that isn't a length is refused" {
   dot = along_x([0.0])
   expect frechet.within(dot, dot, each(-1.0, F64.nan())) fails :bad_leash

@@ -115,3 +115,6 @@ test "bad input is refused, and the error says where" {
 
 expect "{frechet.InputError.bad_point(:dog, 3)}"
   == "point 3 of the dog's path needs coordinates within ±1e+307"
+
+expect "{frechet.InputError.empty_path(:person)}" == "the person's path has no points"
+expect "{frechet.InputError.bad_leash}" == "the leash has to be a number that's 0 or more"

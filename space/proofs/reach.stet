@@ -73,11 +73,11 @@ spec fn Row.has_room_for(self, stretch: Stretch) -> Bool {
   @is_ordered() and @ends_before(stretch.first) and stretch.first <= stretch.last
 }
 
-// The row has all that it had before, and the new stretch too.
+// The row has all that it had before, the new stretch, and nothing else.
 spec fn Row.is_extended(self, before: Row, stretch: Stretch) -> Bool {
   @is_ordered() and @ends_before(stretch.last + 1) and every j in 0..stretch.last + 1 {
     every fraction: F64 {
-      if before.covers(j, fraction) or stretch.covers(j, fraction) { @covers(j, fraction) }
+      @covers(j, fraction) == (before.covers(j, fraction) or stretch.covers(j, fraction))
     }
   }
 }
