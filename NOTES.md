@@ -21,3 +21,4 @@
 - A path that's compared with itself is paired point by point, in every mode and whatever the leash: pair k has both walkers at index k, even where points repeat. Both of its bounds are 0.
 - `vertex_within` and `grid_within` return the best pairing, and not just one that fits.
 - A position's fraction is less than 1, so the end of a segment is given as the next vertex. No pair is listed twice.
+- A position's `point` is rounded like any float of its size, so far from the origin it can be coarser than the rounding. Its pair's `gap` isn't affected.
