@@ -67,10 +67,13 @@ pub spec fn are_in_step(pairs: [GridPair]) -> Bool {
 type Cap = i128 where 1 <= it <= max_squared_gap + 1
 
 // The costs in row `index`, from the column `first` on. Every other column costs the cap or more.
-type Row { index: Int, first: Int, costs: List<i128> }
+// `barrier` is the narrowest gap that the cap has stopped a hop to, in this row or an earlier one.
+type Row { index: Int, first: Int, costs: List<i128>, barrier: i128 }
 
 // The row before the first. Its one cell is a diagonal step away from the two beginnings.
-fn Row.before_start() -> Row { Row { index: -1, first: -1, costs: [0] } }
+fn Row.before_start() -> Row {
+  Row { index: -1, first: -1, costs: [0], barrier: max_squared_gap }
+}
 
 fn Row.end(self) -> Int { @first + @costs.size }
 
@@ -85,7 +88,7 @@ fn Row.next(self, person: [GridPoint], dog: [GridPoint], cap: Cap) -> Row {
 
   person_at = person[@index + 1]
   start = max(@first, 0)
-  var row = Row { index: @index + 1, first: start, costs: [] }, cost = cap
+  var row = Row { index: @index + 1, first: start, costs: [], barrier: @barrier }, cost = cap
   for column in start..dog.size {
     invariant row.index == @index + 1 and row.first >= 0 and row.first + row.costs.size == column
     invariant cost == min(least(person, dog, @index + 1, column - 1), cap)
@@ -96,8 +99,15 @@ fn Row.next(self, person: [GridPoint], dog: [GridPoint], cap: Cap) -> Row {
     if cost == cap and column > @end() { break }
 
     before = min(cost, min(@cost(column - 1, cap), @cost(column, cap)))
-    cost = min(max(before, squared_gap(person_at, dog[column])), cap)
-    if cost == cap and row.costs.is_empty() { row.first += 1 } else { row.costs.push(cost) }
+    cost = max(before, squared_gap(person_at, dog[column]))
+    if cost < cap {
+      row.costs.push(cost)
+      continue
+    }
+
+    if before < cap { row.barrier = min(row.barrier, cost) }
+    cost = cap
+    if row.costs.is_empty() { row.first += 1 } else { row.costs.push(cost) }
   }
 
   while row.costs.last() == cap { _ = row.costs.pop() }
@@ -124,27 +134,34 @@ pub fn pair_within(person: [GridPoint], dog: [GridPoint], limit: i128) -> GridPa
   claim if person == dog { result is some(pairing) and are_in_step(pairing.pairs) }
 
   // This starts from the leash that the ends need, and doubles it until it's enough. So the band is
-  // never much wider than it has to be, however generous the limit.
+  // never much wider than it has to be, however generous the limit. A leash that's short of the
+  // barrier would only fill the same cells again, so those are skipped.
   at_ends = squared_gap(person[person.size - 1], dog[dog.size - 1])
   var squared_leash = min(max(squared_gap(person[0], dog[0]), at_ends), limit)
   loop {
     decreases limit - squared_leash
 
-    if fill_and_trace(person, dog, squared_leash) is some(pairing) { return pairing }
-    if squared_leash == limit { return none }
-    squared_leash = min(4 * squared_leash + 1, limit)
+    match fill_and_trace(person, dog, squared_leash) {
+      :paired(pairing) => return pairing
+      :stopped(_) if squared_leash == limit => return none
+      :stopped(barrier) => squared_leash = min(max(4 * squared_leash + 1, barrier), limit)
+    }
   }
 }
 
+// A fill that's stopped gives its barrier, which is the least squared leash that gets any further.
+type Fill = paired(GridPairing) | stopped(i128)
+
 // Fills the band that one leash reaches, and returns the best pairing if it gets to the end.
-fn fill_and_trace(person: [GridPoint], dog: [GridPoint], squared_leash: i128) -> GridPairing? {
+fn fill_and_trace(person: [GridPoint], dog: [GridPoint], squared_leash: i128) -> Fill {
   require person.size > 0, dog.size > 0, squared_leash >= 0
   claim match result {
-    some(pairing) => pairing.is_best(person, dog) and pairing.squared_leash() <= squared_leash
-    none => every_pairing_needs(person, dog, squared_leash + 1) and squared_leash < max_squared_gap
+    :paired(pairing) => pairing.is_best(person, dog) and pairing.squared_leash() <= squared_leash
+    :stopped(_) =>
+      every_pairing_needs(person, dog, squared_leash + 1) and squared_leash < max_squared_gap
   }
 
-  claim if person == dog { result is some(pairing) and are_in_step(pairing.pairs) }
+  claim if person == dog { result is :paired(pairing) and are_in_step(pairing.pairs) }
 
   proof none_is_closer(person, dog)
   proof is_reachable(person, dog, person.size - 1, dog.size - 1)
@@ -163,15 +180,15 @@ fn fill_and_trace(person: [GridPoint], dog: [GridPoint], squared_leash: i128) ->
     row = row.next(person, dog, cap)
     if row.costs.is_empty() {
       proof blocks_the_rest(person, dog, index, person.size - 1, cap)
-      return none
+      return :stopped(row.barrier)
     }
   }
 
-  if row.cost(dog.size - 1, cap) == cap { return none }
+  if row.cost(dog.size - 1, cap) == cap { return :stopped(row.barrier) }
 
   pairs = trace_back(person, dog, kept, cap)
   tautest = pairs.max_by(pair => pair.squared_gap) else panic("a pairing has a first pair")
-  GridPairing { pairs, tautest }
+  :paired(GridPairing { pairs, tautest })
 }
 
 // Follows the cheapest cells from the last one to the first, and returns them in walking order.
