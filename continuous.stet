@@ -11,6 +11,10 @@ import ./space/scene { Scene }
 import ./space/segment { segment_at }
 import ./space/stops
 
+// The finest precision is more than 2^-46 of the longest distance. So it never takes this many
+// doublings to get from the one to the other, or this many halvings to get back.
+const max_tries = 64
+
 // The true distance is at least `low` and at most `high`, rounding included. So is the pairing's
 // `leash()`, which is the best single estimate.
 pub data Bounds { low: F64, high: F64, pairing: Pairing }
@@ -41,7 +45,8 @@ pub fn bounds(person: [Point], dog: [Point], scene: Scene, precision: F64) -> Bo
   goal = precision - scene.rounding() / 2.0
   at_ends = gap_at_ends(person, dog)
   var bracket = first_bracket(scene, at_ends, goal)
-  while bracket.enough - bracket.low > goal {
+  for _ in 0..max_tries {
+    if bracket.enough - bracket.low <= goal { break }
     leash = bracket.low + (bracket.enough - bracket.low) / 2.0
     match reach.explore(scene, leash) {
       some(reached) => bracket = Bracket { low: bracket.low, enough: leash, reached }
@@ -73,13 +78,15 @@ fn first_bracket(scene: Scene, at_ends: F64, goal: F64) -> Bracket {
   claim is_ruled_out(scene, at_ends, result.low)
 
   var low = max(at_ends - scene.padding(), 0.0), leash = at_ends
-  loop {
+  for _ in 0..max_tries {
     if reach.explore(scene, leash) is some(reached) {
       return Bracket { low, enough: leash, reached }
     }
 
     (low, leash) = (leash, max(2.0 * leash, goal))
   }
+
+  panic("a leash that spans both paths is enough")
 }
 
 // Pairs two equal paths point by point. A search goes by distances, so it can't tell a repeated

@@ -71,6 +71,7 @@ pub fn within(person: [Point], dog: [Point], leash: F64) -> Pairing? fails Input
 // Returns bounds on the distance that are at most `precision` apart, and a pairing whose leash is
 // between them. The precision is a length, and can't be less than `rounding(person, dog)`.
 pub fn distance(person: [Point], dog: [Point], precision: F64) -> Bounds fails InputError {
+  claim terminates
   claim fails == not (is_path(person) and is_path(dog) and precision >= rounding(person, dog))
   claim if succeeds { result.pairing.is_sound(person, dog) }
   claim if succeeds { result.high - result.low <= precision }
@@ -101,6 +102,7 @@ pub fn distance(person: [Point], dog: [Point], precision: F64) -> Bounds fails I
 // Returns the most that rounding can add to or take from a length that's worked out for these
 // paths. It's 1e-13 of the widest side of the box around them both.
 pub fn rounding(person: [Point], dog: [Point]) -> F64 fails InputError {
+  claim terminates
   claim fails == not (is_path(person) and is_path(dog))
 
   checked_scene(person, dog).rounding()

@@ -59,6 +59,13 @@ test "the largest and smallest coordinates can be mixed" {
   _ = finest_bounds(path([(far, 0.0), (far, 5e-324)]), path([(far, 1e-300)]))
 }
 
+// The ends need no leash, so this takes the most doublings and halvings that any paths can.
+test "the finest precision is reached across a whole cube" {
+  far = each(1e-310, 1.0, frechet.max_coordinate)
+  (corner, opposite) = (Point { x: far, y: far, z: far }, Point { x: -far, y: -far, z: -far })
+  _ = finest_bounds([corner], [corner, opposite, corner])
+}
+
 // The first lengths are near the rounding. The squares of the last ones vanish, or nearly do.
 test "a very short segment still counts, and doesn't overflow" {
   short = (1.0).ldexp(-each(40, 42, 43, 44, 46, 50, 98, 102, 510, 520, 530, 536, 540, 1074))
