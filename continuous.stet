@@ -66,6 +66,10 @@ pub spec fn is_ruled_out(scene: Scene, at_ends: F64, low: F64) -> Bool {
 
 // Every pairing needs this much, since it has both beginnings and both ends.
 pub fn gap_at_ends(person: [Point], dog: [Point]) -> F64 {
+  claim every pairing: Pairing {
+    if pairing.is_sound(person, dog) { result <= pairing.leash() }
+  }
+
   max(first_pair(person, dog).gap, last_pair(person, dog).gap)
 }
 
