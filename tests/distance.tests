@@ -1,6 +1,8 @@
 import frechet { Bounds, Point }
 import random
-import ./helpers { along_x, awkward_paths, drifting_path, expect_sound, lattice_path, path }
+import ./helpers {
+  along_x, awkward_paths, drifting_path, expect_sound, lattice_path, path, slanted_paths,
+}
 import ./model { leash_works }
 
 // Checks all that the bounds promise. The model has no rounding, so there's no tolerance.
@@ -47,6 +49,12 @@ test "longer paths get true bounds" (seed: u32) {
 test "awkward floats get true bounds, at any scale and place" (seed: u32) {
   var rng = random.new(seed)
   (person, dog) = awkward_paths(edit rng, 7)
+  _ = finest_bounds(person, dog)
+}
+
+test "paths that slant through space get true bounds" (seed: u32) {
+  var rng = random.new(seed)
+  (person, dog) = slanted_paths(edit rng, 7)
   _ = finest_bounds(person, dog)
 }
 

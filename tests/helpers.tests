@@ -1,4 +1,5 @@
 import frechet { Pairing, Point, Position }
+import math { tau }
 import random
 
 pub fn path(points: [(F64, F64)]) -> List<Point> { points.map(((x, y)) => Point { x, y }) }
@@ -45,6 +46,25 @@ pub fn awkward_paths(edit rng: random.Rng, max_size: Int) -> (List<Point>, List<
   a = lattice_path(edit rng, max_size)
   b = if rng.chance(0.5) { a } else { lattice_path(edit rng, max_size) }
   (nudged(edit rng, a, shift, scale), nudged(edit rng, b, shift, scale))
+}
+
+// Two lattice paths that are turned together through space, so that every coordinate is rounded and
+// their ties become near ties. Half the time they share their ends, so the distance is set on the
+// way.
+pub fn slanted_paths(edit rng: random.Rng, max_size: Int) -> (List<Point>, List<Point>) {
+  (a, b) = (lattice_path(edit rng, max_size), lattice_path(edit rng, max_size))
+  other = if rng.chance(0.5) { b } else { a.first_items(1) + b + a.last_items(1) }
+  (yaw, pitch) = (rng.float() * tau, rng.float() * tau)
+  (a.map(point => turned(point, yaw, pitch)), other.map(point => turned(point, yaw, pitch)))
+}
+
+fn turned(point: Point, yaw: F64, pitch: F64) -> Point {
+  ahead = point.x * yaw.cos() - point.y * yaw.sin()
+  Point {
+    x: ahead * pitch.cos() - point.z * pitch.sin(),
+    y: point.x * yaw.sin() + point.y * yaw.cos(),
+    z: ahead * pitch.sin() + point.z * pitch.cos(),
+  }
 }
 
 // Narrows two leashes down to the neighboring floats of which only the second works. If even a

@@ -3,8 +3,8 @@
 
 import frechet { Point }
 import random
-import ./helpers { awkward_paths, path }
-import ./model { is_true_gap }
+import ./helpers { awkward_paths, path, slanted_paths, threshold }
+import ./model { is_true_gap, leash_works, leash_works_at_vertices }
 
 fn side(coordinates: [F64]) -> F64 {
   sorted = coordinates.sorted()
@@ -41,4 +41,27 @@ test "each gap is the true distance between its positions, well within the round
   for pair in frechet.distance(person, dog, frechet.rounding(person, dog)).pairing.pairs {
     expect is_true_gap(person, dog, pair, promised(person, dog) / 10.0)
   }
+}
+
+// The worst rounding is too rare for a test to meet, so a padding that's a little too thin would
+// pass the tests of the verdict. This checks that half of its 64 epsilons are left over.
+test "a verdict has room to spare on both sides" (seed: u32) {
+  var rng = random.new(seed)
+  (person, dog) = if rng.chance(0.5) {
+    slanted_paths(edit rng, 5)
+  } else {
+    awkward_paths(edit rng, 5)
+  }
+
+  rounding = promised(person, dog)
+  spare = rounding * (32.0 * F64.epsilon() / 1e-13)
+  ceiling = frechet.vertex_distance(person, dog).leash() + rounding
+
+  (_, enough) = threshold(0.0, ceiling, leash => leash_works(person, dog, leash))
+  expect frechet.within(person, dog, max(enough - spare, 0.0)) is not none
+  expect enough < rounding or frechet.within(person, dog, enough - rounding / 2.0) is none
+
+  (_, to_hop) = threshold(0.0, ceiling, leash => leash_works_at_vertices(person, dog, leash))
+  expect frechet.vertex_within(person, dog, max(to_hop - spare, 0.0)) is not none
+  expect to_hop < rounding or frechet.vertex_within(person, dog, to_hop - rounding / 2.0) is none
 }
