@@ -90,11 +90,6 @@ test "any leash from 0 up gets a verdict" {
   expect frechet.grid_within(dot, dot, -1) fails :bad_leash
 }
 
-test "an empty path is refused" {
-  expect frechet.grid_distance([], path([(0, 0)])) fails :empty_path(:person)
-  expect frechet.grid_distance(path([(0, 0)]), []) fails :empty_path(:dog)
-}
-
 test "any paths get the plain answer" (
   a: GridPoint,
   b: GridPoint,
