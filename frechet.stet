@@ -99,8 +99,8 @@ pub fn distance(person: [Point], dog: [Point], precision: F64) -> Bounds fails I
   bounds
 }
 
-// Returns the most that rounding can add to or take from a length that's worked out for these
-// paths. It's 1e-13 of the widest side of the box around them both.
+// Returns the most that rounding can add to or take from a gap or a bound for these paths. It's
+// 1e-13 of the widest side of the box around them both. A position's `point` may be coarser.
 pub fn rounding(person: [Point], dog: [Point]) -> F64 fails InputError {
   claim terminates
   claim fails == not (is_path(person) and is_path(dog))
