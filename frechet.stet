@@ -6,6 +6,7 @@
 pub module
 
 import ./continuous
+import ./grid/parts as grid_parts
 import ./grid/point as grid_point
 import ./grid/table
 import ./pairing
@@ -30,6 +31,7 @@ pub type Coordinate = grid_point.Coordinate
 
 pub type GridPair = table.GridPair
 pub type GridPairing = table.GridPairing
+pub type GridPart = grid_parts.GridPart
 
 // Says which of the two paths is meant.
 pub type Walker = person | dog
@@ -170,6 +172,27 @@ pub fn grid_within(person: [GridPoint], dog: [GridPoint], squared_leash: i128) -
   check_not_empty(person.size, dog.size)
   if squared_leash < 0 { fail :bad_leash }
   table.pair_within(person, dog, squared_leash)
+}
+
+// Matches a whole recording to the part of a route that's closest, on integer points. Its
+// pairing's `squared_leash()` is the least of any part. If several parts fit that, the end is the
+// nearest to the recording's last point, and the earliest on a tie. Then the start is the nearest
+// to its first point, and the latest on a tie.
+pub fn grid_part_distance(recording: [GridPoint], route: [GridPoint]) -> GridPart fails InputError {
+  check_not_empty(recording.size, route.size)
+  grid_parts.part_within(recording, route, grid_point.max_squared_gap)
+    else panic("no two points are further apart")
+}
+
+// Like `grid_part_distance`, but returns none if no part fits `squared_leash`.
+pub fn grid_part_within(
+  recording: [GridPoint],
+  route: [GridPoint],
+  squared_leash: i128,
+) -> GridPart? fails InputError {
+  check_not_empty(recording.size, route.size)
+  if squared_leash < 0 { fail :bad_leash }
+  grid_parts.part_within(recording, route, squared_leash)
 }
 
 // Nothing proves how large the rounding is, so each answer is measured before it's handed over.

@@ -28,6 +28,10 @@ test "so does every integer call" {
   expect frechet.grid_distance(dot, []) fails :empty_path(:dog)
   expect frechet.grid_within([], dot, 1) fails :empty_path(:person)
   expect frechet.grid_within(dot, [], 1) fails :empty_path(:dog)
+  expect frechet.grid_part_distance([], dot) fails :empty_path(:person)
+  expect frechet.grid_part_distance(dot, []) fails :empty_path(:dog)
+  expect frechet.grid_part_within([], dot, 1) fails :empty_path(:person)
+  expect frechet.grid_part_within(dot, [], 1) fails :empty_path(:dog)
 }
 
 test "every float call says which point is out of range, on any axis" {

@@ -1,16 +1,16 @@
 import frechet { Coordinate, GridPair, GridPairing, GridPoint }
 import random
 
-fn path(points: [(Coordinate, Coordinate)]) -> List<GridPoint> {
+pub fn path(points: [(Coordinate, Coordinate)]) -> List<GridPoint> {
   points.map(((x, y)) => GridPoint { x, y })
 }
 
-fn plain_gap(a: GridPoint, b: GridPoint) -> i128 {
+pub fn plain_gap(a: GridPoint, b: GridPoint) -> i128 {
   [a.x - b.x, a.y - b.y, a.z - b.z].sum(side => i128(side) * side)
 }
 
 // Fills the whole table, as a textbook does.
-fn plain_distance(person: [GridPoint], dog: [GridPoint]) -> i128 {
+pub fn plain_distance(person: [GridPoint], dog: [GridPoint]) -> i128 {
   var costs = Map<(Int, Int), i128>()
   for i, a in person {
     for j, b in dog {
@@ -43,11 +43,11 @@ fn expect_plain_answer(person: [GridPoint], dog: [GridPoint]) {
   expect pairing.pairs.first_where(pair => pair.squared_gap == distance) == pairing.tautest
 }
 
-fn hops(pairing: GridPairing) -> List<(Int, Int)> {
+pub fn hops(pairing: GridPairing) -> List<(Int, Int)> {
   pairing.pairs.map(pair => (Int(pair.person), Int(pair.dog)))
 }
 
-fn wander(edit rng: random.Rng, size: Int) -> List<GridPoint> {
+pub fn wander(edit rng: random.Rng, size: Int) -> List<GridPoint> {
   var x = 0, y = 0
   List.filled_by(size, _ => {
     x += rng.between(-2, 3)
