@@ -10,6 +10,7 @@ import ./grid/parts as grid_parts
 import ./grid/point as grid_point
 import ./grid/table
 import ./pairing
+import ./route_part { part_of }
 import ./space/map
 import ./space/scene { Scene }
 import ./vertices
@@ -24,6 +25,7 @@ pub type Position = pairing.Position
 pub type Pair = pairing.Pair
 pub type Pairing = pairing.Pairing
 pub type Bounds = continuous.Bounds
+pub type Part = route_part.Part
 
 // A point with integer coordinates, each within ±10^18. Leave out z for a point in the plane.
 pub type GridPoint = grid_point.GridPoint
@@ -172,6 +174,20 @@ pub fn grid_within(person: [GridPoint], dog: [GridPoint], squared_leash: i128) -
   check_not_empty(person.size, dog.size)
   if squared_leash < 0 { fail :bad_leash }
   table.pair_within(person, dog, squared_leash)
+}
+
+// Like `grid_part_distance`, but for float points, whose distances are compared up to rounding.
+pub fn vertex_part_distance(recording: [Point], route: [Point]) -> Part fails InputError {
+  vertex_part_within(recording, route, F64.infinity()) else panic("an endless leash is enough")
+}
+
+// Like `vertex_part_distance`, but returns none if no part fits the leash.
+pub fn vertex_part_within(recording: [Point], route: [Point], leash: F64) -> Part?
+    fails InputError {
+  scene = checked_scene(recording, route)
+  check_leash(leash)
+  found = try vertices.pair_part_within(recording, route, scene, leash)
+  part_of(route, respecting(found, leash + scene.rounding()))
 }
 
 // Matches a whole recording to the part of a route that's closest, on integer points. Its

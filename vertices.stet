@@ -1,6 +1,7 @@
 // Vertex-only mode for float points. They're put on an integer grid that's much finer than a
 // float's own rounding, and paired by the exact search.
 
+import ./grid/parts
 import ./grid/point { GridPoint, exact_gap }
 import ./grid/table { GridPairing }
 import ./pairing { Pair, Pairing, Point, at_vertex, pair_of, pairing_of }
@@ -31,6 +32,30 @@ pub fn pair_within(person: [Point], dog: [Point], scene: Scene, leash: F64) -> P
 
   hops = try table.pair_within(snap(scene.person), snap(scene.dog), squared_steps(scene, leash))
   measure(person, dog, hops)
+}
+
+// Returns the best pairing with the closest part of the dog's path, unless no part fits the leash.
+pub fn pair_part_within(person: [Point], dog: [Point], scene: Scene, leash: F64) -> Pairing? {
+  proved require scene.has_sizes(person.size, dog.size)
+
+  if person == dog { return closest_pairing(person, dog, scene) }
+
+  (rows, columns) = (snap(scene.person), snap(scene.dog))
+  fitting = with_padding(scene, try parts.least_leash(rows, columns, squared_steps(scene, leash)))
+  end = nearest(scene, scene.person[person.size - 1], parts.ends(rows, columns, fitting))
+  start = nearest(scene, scene.person[0], parts.starts(rows, columns, end, fitting))
+  measure(person, dog, parts.pair_with(rows, columns, start, end, fitting).pairing)
+}
+
+// Rounding can part two leashes that are really equal, so the shortest is padded to take in both.
+fn with_padding(scene: Scene, squared_leash: i128) -> i128 {
+  steps = i128(F64(squared_leash).sqrt().to_int() else panic("a scene's lengths are at most 2"))
+  padding = i128(to_steps(scene.padded(0.0)))
+  squared_leash + padding * (2 * steps + padding)
+}
+
+fn nearest(scene: Scene, point: Vector, indexes: [Size]) -> Size {
+  indexes[scene.first_nearest(indexes.map(index => (point - scene.dog[index]).length()))]
 }
 
 // With the points on the grid, every pairing needs as long a leash as any of these pairs does.

@@ -60,6 +60,14 @@ pub fn Scene.padded(self, leash: F64) -> F64 {
   min(leash.ldexp(-@exponent) + padding_share * @extent, longest_leash)
 }
 
+// Returns the index of the first of the distances that's the least, up to rounding. They're in the
+// scene's units.
+pub fn Scene.first_nearest(self, distances: [F64]) -> Size {
+  least = distances.min() else panic("some part fits")
+  distances.find_where(distance => distance <= least + padding_share * @extent)
+    else panic("the least is one of them")
+}
+
 // These two are in the caller's units.
 pub fn Scene.padding(self) -> F64 { (padding_share * @extent).ldexp(@exponent) }
 pub fn Scene.rounding(self) -> F64 { (promised_rounding * @extent).ldexp(@exponent) }

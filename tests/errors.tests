@@ -2,7 +2,14 @@
 
 import frechet { GridPoint, InputError, Point }
 
-type FloatCall = verdict | distance | rounding | vertex_verdict | vertex_distance
+type FloatCall =
+  | verdict
+  | distance
+  | rounding
+  | vertex_verdict
+  | vertex_distance
+  | vertex_part_verdict
+  | vertex_part_distance
 
 fn FloatCall.run(self, person: [Point], dog: [Point]) fails InputError {
   match self {
@@ -11,6 +18,8 @@ fn FloatCall.run(self, person: [Point], dog: [Point]) fails InputError {
     :rounding => _ = frechet.rounding(person, dog)
     :vertex_verdict => _ = frechet.vertex_within(person, dog, 1.0)
     :vertex_distance => _ = frechet.vertex_distance(person, dog)
+    :vertex_part_verdict => _ = frechet.vertex_part_within(person, dog, 1.0)
+    :vertex_part_distance => _ = frechet.vertex_part_distance(person, dog)
   }
 }
 

@@ -1,4 +1,4 @@
-import frechet { Pairing, Point, Position }
+import frechet { Pairing, Part, Point, Position }
 import math { tau }
 import random
 
@@ -87,8 +87,42 @@ pub fn plain_gap(a: Point, b: Point) -> F64 { (a.x - b.x).hypot(a.y - b.y).hypot
 
 // Checks all that a pairing promises, apart from how long its leash is.
 pub fn expect_sound(person: [Point], dog: [Point], pairing: Pairing) {
-  expect_forward_walk(person, pairing.pairs.map(pair => pair.person))
-  expect_forward_walk(dog, pairing.pairs.map(pair => pair.dog))
+  expect_paired(person, dog, pairing, (0, 0.0), (dog.size - 1, 0.0))
+}
+
+// The same for a part, whose pairing has to cover just what it says.
+pub fn expect_sound_part(recording: [Point], route: [Point], found: Part) {
+  expect_paired(recording, route, found.pairing, place(found.start), place(found.end))
+  expect found.start_along <= found.end_along
+
+  zero = Point { x: 0.0, y: 0.0 }
+  for (position, along) in [(found.start, found.start_along), (found.end, found.end_along)] {
+    expect position.point == locate(route, position, zero)
+
+    passed = route[..=position.vertex]
+    rest = plain_gap(zero, locate(route, position, route[position.vertex]))
+    expected =
+      List.filled_by(passed.size - 1, k => plain_gap(passed[k], passed[k + 1])).sum() + rest
+    expect along == expected or along.is_near(expected, frechet.rounding(recording, route))
+  }
+}
+
+pub fn place(position: Position) -> (Int, F64) { (position.vertex, position.fraction) }
+
+fn expect_paired(
+  person: [Point],
+  dog: [Point],
+  pairing: Pairing,
+  start: (Int, F64),
+  end: (Int, F64),
+) {
+  expect_forward_walk(
+    person,
+    pairing.pairs.map(pair => pair.person),
+    (0, 0.0),
+    (person.size - 1, 0.0),
+  )
+  expect_forward_walk(dog, pairing.pairs.map(pair => pair.dog), start, end)
   for k in 1..pairing.pairs.size { expect pairing.pairs[k - 1] != pairing.pairs[k] }
 
   rounding = frechet.rounding(person, dog)
@@ -101,9 +135,9 @@ pub fn expect_sound(person: [Point], dog: [Point], pairing: Pairing) {
   expect pairing.pairs.first_where(pair => pair.gap == pairing.leash()) == pairing.tautest
 }
 
-fn expect_forward_walk(points: [Point], walk: [Position]) {
-  places = walk.map(position => (Int(position.vertex), F64(position.fraction)))
-  expect places.first() == (0, 0.0) and places.last() == (points.size - 1, 0.0)
+fn expect_forward_walk(points: [Point], walk: [Position], start: (Int, F64), end: (Int, F64)) {
+  places = walk.map(place)
+  expect places.first() == start and places.last() == end
   for k in 1..places.size {
     expect places[k - 1] <= places[k] <= (places[k - 1].0 + 1, 0.0)
   }

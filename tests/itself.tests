@@ -1,8 +1,8 @@
 // A path that's compared with itself is paired point by point, in every mode.
 
-import frechet { GridPoint, Pairing, Point }
+import frechet { GridPoint, Pairing, Part, Point }
 import random
-import ./helpers { along_x, expect_sound, lattice_path, path }
+import ./helpers { along_x, expect_sound, expect_sound_part, lattice_path, path }
 
 // This looks at indexes, since a repeated point has the same coordinates as the one before it.
 fn expect_in_step(points: [Point]) {
@@ -18,6 +18,17 @@ fn expect_in_step(points: [Point]) {
     pairings.push(frechet.vertex_within(points, points, leash) else panic("any leash is enough"))
   }
 
+  // The part that it's matched to is the whole path, so those pairings are the same.
+  var parts: List<Part> = [frechet.vertex_part_distance(points, points)]
+  for leash in [0.0, 1000.0, F64.infinity()] {
+    parts.push(frechet.vertex_part_within(points, points, leash) else panic("any leash is enough"))
+  }
+
+  for found in parts {
+    expect_sound_part(points, points, found)
+    pairings.push(found.pairing)
+  }
+
   for pairing in pairings {
     expect_sound(points, points, pairing)
     expect pairing.leash() == 0.0 and pairing.pairs.size == points.size
@@ -31,6 +42,12 @@ test "a repeated point is paired with itself, and not with its twin" {
   expect_in_step(path([(2.0, 2.0), (2.0, 2.0), (4.0, 1.0)]))
   expect_in_step(path([(2.0, 2.0), (4.0, 1.0), (4.0, 1.0), (4.0, 1.0)]))
   expect_in_step(path([(2.0, 2.0), (2.0, 2.0), (2.0, 2.0)]))
+}
+
+test "so is a loop, whose last point is also its first" {
+  square = path([(0.0, 0.0), (10.0, 0.0), (10.0, 10.0), (0.0, 10.0), (0.0, 0.0)])
+  expect_in_step(square)
+  expect frechet.vertex_part_distance(square, square).end_along == 40.0
 }
 
 test "so are points that are too close for the search to tell apart" {

@@ -5,12 +5,12 @@ import ./model { leash_works_at_vertices }
 
 fn whole(n: F64) -> Int { n.to_int() else panic("it's on the lattice") }
 
-fn on_grid(points: [Point]) -> List<GridPoint> {
+pub fn on_grid(points: [Point]) -> List<GridPoint> {
   points.map(point => GridPoint { x: whole(point.x), y: whole(point.y), z: whole(point.z) })
 }
 
 // Moves a path far from the origin and scales it, without any rounding.
-fn moved(points: [Point], exponent: Int) -> List<Point> {
+pub fn moved(points: [Point], exponent: Int) -> List<Point> {
   points.map(point => Point {
     x: point.x.ldexp(exponent),
     y: (point.y + 1e9).ldexp(exponent),

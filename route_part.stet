@@ -1,0 +1,32 @@
+// The part of a route that a recording is matched to.
+
+import ./pairing { Length, Pairing, Point, Position, offset }
+
+// The route from `start` to `end`, and its pairing with the whole recording. Positions count in
+// the whole route's points. `start_along` and `end_along` are lengths along the route from its
+// first point, and are infinite if they're too large for a float.
+pub data Part {
+  start: Position,
+  end: Position,
+  start_along: Length,
+  end_along: Length,
+  pairing: Pairing,
+}
+
+// Returns the part that the dog covers in a pairing.
+pub fn part_of(route: [Point], take pairing: Pairing) -> Part {
+  (start, end) = (pairing.pairs[0].dog, pairing.pairs[pairing.pairs.size - 1].dog)
+  Part { start, end, start_along: along(route, start), end_along: along(route, end), pairing }
+}
+
+fn along(route: [Point], position: Position) -> Length {
+  var length = 0.0
+  for segment in 0..position.vertex { length += segment_length(route, segment) }
+  if position.fraction == 0.0 { return length }
+  length + position.fraction * segment_length(route, position.vertex)
+}
+
+fn segment_length(route: [Point], segment: Size) -> F64 {
+  step = offset(route[segment], route[segment + 1])
+  step.x.hypot(step.y).hypot(step.z)
+}
