@@ -8,7 +8,7 @@ import ./space/map { is_blocked }
 import ./space/reach { Reach }
 import ./space/route
 import ./space/scene { Scene }
-import ./space/segment { segment_at }
+import ./space/segment { Place, beginning, end_of, segment_at, segment_count }
 import ./space/stops
 
 // The finest precision is more than 2^-46 of the longest distance. So it never takes this many
@@ -27,7 +27,7 @@ pub fn pair_within(person: [Point], dog: [Point], scene: Scene, leash: F64) -> P
   if person == dog { return in_step(person, dog) }
 
   reached = try reach.explore(scene, leash)
-  walk(person, dog, scene, route.trace(scene, reached))
+  walk_whole(person, dog, scene, reached)
 }
 
 // The precision has to be no finer than the scene's rounding.
@@ -54,7 +54,7 @@ pub fn bounds(person: [Point], dog: [Point], scene: Scene, precision: F64) -> Bo
     }
   }
 
-  pairing = walk(person, dog, scene, route.trace(scene, bracket.reached))
+  pairing = walk_whole(person, dog, scene, bracket.reached)
   Bounds { low: bracket.low, high: pairing.leash() + scene.padding(), pairing }
 }
 
@@ -70,7 +70,9 @@ pub fn gap_at_ends(person: [Point], dog: [Point]) -> F64 {
     if pairing.is_sound(person, dog) { result <= pairing.leash() }
   }
 
-  max(first_pair(person, dog).gap, last_pair(person, dog).gap)
+  first = pair_of(person, dog, at_vertex(person, 0), at_vertex(dog, 0))
+  last = pair_of(person, dog, at_vertex(person, person.size - 1), at_vertex(dog, dog.size - 1))
+  max(first.gap, last.gap)
 }
 
 // The distance is at least `low`, and the search got through with the leash `enough`.
@@ -101,14 +103,34 @@ fn in_step(person: [Point], dog: [Point]) -> Pairing {
   }))
 }
 
-// Turns a route into a pairing, with a pair for each vertex that's passed. The walkers take turns
-// to pass as many vertices as they can while the other stays on one segment.
-fn walk(person: [Point], dog: [Point], scene: Scene, dog_segments: [Size]) -> Pairing {
-  proved require scene.has_sizes(person.size, dog.size), route.is_route(scene, dog_segments)
+fn walk_whole(person: [Point], dog: [Point], scene: Scene, reached: Reach) -> Pairing {
+  proved require scene.has_sizes(person.size, dog.size)
   claim result.is_sound(person, dog)
 
-  var pairs: List<Pair> = [first_pair(person, dog)]
-  var i = 0, j = 0  // The segments that the person and the dog are on.
+  end = end_of(scene.dog)
+  walk(person, dog, scene, beginning, end, route.trace(scene, reached, end))
+}
+
+// Turns a route into a pairing, with a pair for each vertex that's passed. The walkers take turns
+// to pass as many vertices as they can while the other stays on one segment. The dog goes from
+// `start` to `end`.
+fn walk(
+  person: [Point],
+  dog: [Point],
+  scene: Scene,
+  start: Place,
+  end: Place,
+  dog_segments: [Size],
+) -> Pairing {
+  proved require scene.has_sizes(person.size, dog.size), route.is_route(scene, dog_segments, end)
+  require start.segment <= dog_segments[0], end.segment < segment_count(scene.dog)
+  require start.segment < end.segment or start.fraction <= end.fraction
+  claim result.is_sound_for_part(person, dog)
+  claim result.pairs[0].dog.is_same(position_of(dog, start))
+  claim latest(result.pairs).dog.is_same(position_of(dog, end))
+
+  var pairs: List<Pair> = [pair_of(person, dog, at_vertex(person, 0), position_of(dog, start))]
+  var i = 0, j: Int = start.segment  // The segments that the person and the dog are on.
   loop {
     // Every pair comes from `pair_of`, on positions that lie on the paths.
     invariant are_measured(person, dog, pairs)
@@ -140,7 +162,15 @@ fn walk(person: [Point], dog: [Point], scene: Scene, dog_segments: [Size]) -> Pa
 
     spec first = i
     spec middle = pairs
-    dog_stops = stops.choose(segment_at(scene.dog, j), scene.person[i + 1..last + 1])
+
+    // What's in range of a vertex is all in one piece, and has a place between the two ends. So a
+    // stop that's beyond one of those is still in range when it's moved there.
+    low = if j == start.segment { start.fraction } else { 0.0 }
+    high = if j == end.segment { end.fraction } else { 1.0 }
+    dog_stops: List<Fraction> = stops.choose(
+      segment_at(scene.dog, j),
+      scene.person[i + 1..last + 1],
+    ).map(stop => stop.clamp(low, high))
     for k, stop in dog_stops {
       invariant i == first + k and goes_forward(pairs) and are_measured(person, dog, pairs)
       invariant if k == 0 {
@@ -155,7 +185,8 @@ fn walk(person: [Point], dog: [Point], scene: Scene, dog_segments: [Size]) -> Pa
     }
   }
 
-  move_to(edit pairs, last_pair(person, dog))
+  person_end = at_vertex(person, person.size - 1)
+  move_to(edit pairs, pair_of(person, dog, person_end, position_of(dog, end)))
   pairing_of(pairs)
 }
 
@@ -168,12 +199,8 @@ fn places(pair: Pair) -> (Size, Fraction, Size, Fraction) {
   (pair.person.vertex, pair.person.fraction, pair.dog.vertex, pair.dog.fraction)
 }
 
-fn first_pair(person: [Point], dog: [Point]) -> Pair {
-  pair_of(person, dog, at_vertex(person, 0), at_vertex(dog, 0))
-}
-
-fn last_pair(person: [Point], dog: [Point]) -> Pair {
-  pair_of(person, dog, at_vertex(person, person.size - 1), at_vertex(dog, dog.size - 1))
+fn position_of(path: [Point], place: Place) -> Position {
+  on_segment(path, place.segment, place.fraction)
 }
 
 spec fn latest(pairs: [Pair]) -> Pair {

@@ -25,7 +25,15 @@ pub fn Pairing.leash(self) -> F64 { @tautest.gap }
 // The pairing leads from both beginnings to both ends, its points and gaps are those of the paths,
 // and the leash is nowhere tauter than at `tautest`.
 pub spec fn Pairing.is_sound(self, person: [Point], dog: [Point]) -> Bool {
-  is_walk(person, dog, @pairs)
+  @is_sound_for_part(person, dog)
+    and @pairs[0].dog.is_at(0)
+    and @pairs[@pairs.size - 1].dog.is_at(dog.size - 1)
+}
+
+// The same, except that the dog may start and finish anywhere on its path.
+pub spec fn Pairing.is_sound_for_part(self, person: [Point], dog: [Point]) -> Bool {
+  goes_forward(@pairs)
+    and @pairs[@pairs.size - 1].person.is_at(person.size - 1)
     and are_measured(person, dog, @pairs)
     and @tautest.gap == @leash()
     and is_first_widest(@pairs, @tautest)
@@ -47,16 +55,9 @@ pub spec fn is_first_widest(pairs: [Pair], tautest: Pair) -> Bool {
   }
 }
 
-pub spec fn is_walk(person: [Point], dog: [Point], pairs: [Pair]) -> Bool {
-  goes_forward(pairs)
-    and pairs[pairs.size - 1].person.is_at(person.size - 1)
-    and pairs[pairs.size - 1].dog.is_at(dog.size - 1)
-}
-
 pub spec fn goes_forward(pairs: [Pair]) -> Bool {
   pairs.size > 0
     and pairs[0].person.is_at(0)
-    and pairs[0].dog.is_at(0)
     and every k in 1..pairs.size { pairs[k - 1].leads_to(pairs[k]) }
 }
 

@@ -1,8 +1,8 @@
-// Picks one route through the map, by going back from both ends through what the search reached.
+// Picks one route through the map, by going back from its end through what the search reached.
 
 import ./reach { Reach, Row }
 import ./scene { Scene, Vector }
-import ./segment { segment_at, segment_count }
+import ./segment { Place, segment_at, segment_count }
 
 // How many segments a choice of route looks at. One isn't enough to see past a recording's jitter.
 const lookback = 4
@@ -10,11 +10,12 @@ const lookback = 4
 // Where the dog is when the person is at a vertex: on `segment`, and no further than `limit`.
 data Crossing { segment: Size, limit: F64 }
 
-// Returns, for each of the person's segments, the one that the dog is on when it's finished.
-pub fn trace(scene: Scene, reach: Reach) -> List<Size> {
-  claim is_route(scene, result)
+// Returns, for each of the person's segments, the one that the dog is on when it's finished. The
+// dog finishes at `end`, which the search has to have reached.
+pub fn trace(scene: Scene, reach: Reach, end: Place) -> List<Size> {
+  claim is_route(scene, result, end)
 
-  var at = Crossing { segment: segment_count(scene.dog) - 1, limit: 1.0 }
+  var at = Crossing { segment: end.segment, limit: end.fraction }
   var route: List<Size> = [at.segment]
 
   // The rows that the search didn't keep are filled in as they're needed, and dropped once used.
@@ -37,9 +38,9 @@ pub fn trace(scene: Scene, reach: Reach) -> List<Size> {
   route
 }
 
-pub spec fn is_route(scene: Scene, route: [Size]) -> Bool {
+pub spec fn is_route(scene: Scene, route: [Size], end: Place) -> Bool {
   route.size == segment_count(scene.person)
-    and route[route.size - 1] == segment_count(scene.dog) - 1
+    and route[route.size - 1] == end.segment
     and every k in 1..route.size { route[k - 1] <= route[k] }
 }
 

@@ -1,5 +1,6 @@
 // The geometry of one segment and one point.
 
+import ../pairing { Fraction }
 import ./scene { Vector }
 
 // A segment whose squared length is less than this is treated as a point, since dividing by it
@@ -19,6 +20,13 @@ pub fn segment_count(path: [Vector]) -> Size { max(path.size - 1, 1) }
 pub fn segment_at(path: [Vector], index: Size) -> Segment {
   Segment { start: path[index], end: path[min(index + 1, path.size - 1)] }
 }
+
+// A place on a path. Unlike a Position, it may be at the very end of its segment.
+pub data Place { segment: Size, fraction: Fraction }
+
+pub const beginning = Place { segment: 0, fraction: 0.0 }
+
+pub fn end_of(path: [Vector]) -> Place { Place { segment: segment_count(path) - 1, fraction: 1.0 } }
 
 // Returns the fraction at which the segment comes closest to a point.
 pub fn Segment.nearest(self, point: Vector) -> F64 {
