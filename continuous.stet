@@ -4,6 +4,7 @@ import ./pairing {
   Fraction, Pair, Pairing, Point, Position, are_measured, at_vertex, goes_forward, on_segment,
   pair_of, pairing_of,
 }
+import ./space/choice
 import ./space/map { is_blocked }
 import ./space/reach { Reach }
 import ./space/route
@@ -28,6 +29,15 @@ pub fn pair_within(person: [Point], dog: [Point], scene: Scene, leash: F64) -> P
 
   reached = try reach.explore(scene, leash)
   walk_whole(person, dog, scene, reached)
+}
+
+// Like `pair_within`, for a scene in which any part of the dog's path will do.
+pub fn pair_part_within(person: [Point], dog: [Point], scene: Scene, leash: F64) -> Pairing? {
+  proved require scene.has_sizes(person.size, dog.size)
+
+  if person == dog { return in_step(person, dog) }
+
+  walk_part(person, dog, scene, leash, try reach.explore(scene, leash))
 }
 
 // The precision has to be no finer than the scene's rounding.
@@ -109,6 +119,13 @@ fn walk_whole(person: [Point], dog: [Point], scene: Scene, reached: Reach) -> Pa
 
   end = end_of(scene.dog)
   walk(person, dog, scene, beginning, end, route.trace(scene, reached, end))
+}
+
+fn walk_part(person: [Point], dog: [Point], scene: Scene, leash: F64, reached: Reach) -> Pairing {
+  proved require scene.has_sizes(person.size, dog.size)
+
+  chosen = choice.choose(scene, leash, reached)
+  walk(person, dog, scene, chosen.start, chosen.end, chosen.dog_segments)
 }
 
 // Turns a route into a pairing, with a pair for each vertex that's passed. The walkers take turns

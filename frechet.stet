@@ -176,7 +176,19 @@ pub fn grid_within(person: [GridPoint], dog: [GridPoint], squared_leash: i128) -
   table.pair_within(person, dog, squared_leash)
 }
 
-// Like `grid_part_distance`, but for float points, whose distances are compared up to rounding.
+// Matches a whole recording (the person) to a part of a route (the dog), or returns none if no
+// part fits the leash. Of the parts that fit, the end is the nearest to the recording's last point,
+// and the earliest on a tie. Then the start is the nearest to its first point, and the latest on a
+// tie. But a recording that equals the route gets all of it.
+pub fn part_within(recording: [Point], route: [Point], leash: F64) -> Part? fails InputError {
+  scene = checked_scene(recording, route).for_any_part()
+  check_leash(leash)
+  found = try continuous.pair_part_within(recording, route, scene, leash)
+  part_of(route, respecting(found, leash + scene.rounding()))
+}
+
+// Vertex-only mode for a part. Its pairing's `leash()` is the least of any part, up to rounding.
+// It's chosen from the parts that fit that leash, as in `part_within`.
 pub fn vertex_part_distance(recording: [Point], route: [Point]) -> Part fails InputError {
   vertex_part_within(recording, route, F64.infinity()) else panic("an endless leash is enough")
 }
@@ -190,10 +202,7 @@ pub fn vertex_part_within(recording: [Point], route: [Point], leash: F64) -> Par
   part_of(route, respecting(found, leash + scene.rounding()))
 }
 
-// Matches a whole recording to the part of a route that's closest, on integer points. Its
-// pairing's `squared_leash()` is the least of any part. If several parts fit that, the end is the
-// nearest to the recording's last point, and the earliest on a tie. Then the start is the nearest
-// to its first point, and the latest on a tie.
+// Like `vertex_part_distance`, for integer points. The squared distance and the choice are exact.
 pub fn grid_part_distance(recording: [GridPoint], route: [GridPoint]) -> GridPart fails InputError {
   check_not_empty(recording.size, route.size)
   grid_parts.part_within(recording, route, grid_point.max_squared_gap)

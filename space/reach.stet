@@ -8,7 +8,7 @@ part proofs/reach
 
 import ./map { Entry, gets_through, is_blocked, span_near }
 import ./scene { Scene }
-import ./segment { Span, segment_at, segment_count }
+import ./segment { Place, Span, beginning, segment_at, segment_count }
 
 // A run of the dog's segments that can be reached. The first can be reached from the fraction `low`
 // on, and the others from their starts, in each case for as far as the leash goes.
@@ -20,6 +20,24 @@ fn Stretch.low_on(self, segment: Size) -> F64? {
 
 // Everywhere that the dog can be when the person is at one vertex, in order.
 pub type Row { pub readonly vertex: Size, stretches: List<Stretch> }
+
+// The first row, for a dog that starts at one place.
+fn Row.starting_at(start: Place) -> Row {
+  stretch = Stretch { first: start.segment, low: start.fraction, last: start.segment }
+  Row { vertex: 0, stretches: [stretch] }
+}
+
+// The first row, for a dog that may start anywhere in range.
+fn Row.starting_anywhere(scene: Scene, squared_leash: F64) -> Row {
+  var row = Row { vertex: 0, stretches: [] }
+  for column in 0..segment_count(scene.dog) {
+    if segment_at(scene.dog, column).span_near(scene.person[0], squared_leash) is some(span) {
+      row.add(Stretch { first: column, low: span.low, last: column })
+    }
+  }
+
+  row
+}
 
 // Returns the first fraction of one of the dog's segments that can be reached.
 pub fn Row.low_on(self, segment: Size) -> F64? {
@@ -124,23 +142,44 @@ pub fn Row.next(self, scene: Scene, squared_leash: F64) -> Row {
 
 // What a search leaves behind when it gets through. The whole map may not fit in memory, so only
 // one row in each stride is kept, and the others can be worked out again from those.
-pub type Reach { pub readonly squared_leash: F64, pub readonly kept: List<Row> }
+pub type Reach {
+  pub readonly squared_leash: F64,
+  pub readonly kept: List<Row>,
+  pub readonly last: Row,
+}
 
-// Returns none unless a forward route leads from both beginnings to both ends. The leash is in the
-// caller's units.
+// Returns none unless a forward route leads from both beginnings to both ends, of the dog's whole
+// path or of any part, as the scene says. The leash is in the caller's units.
 pub fn explore(scene: Scene, leash: F64) -> Reach? {
   claim if result is none { is_blocked(scene, leash) }
 
   squared_leash = scene.padded(leash) * scene.padded(leash)
-  (row_count, last_column) = (segment_count(scene.person), segment_count(scene.dog) - 1)
+  if scene.scope is :any_part {
+    return sweep(scene, squared_leash, Row.starting_anywhere(scene, squared_leash))
+  }
+
+  last_column = segment_count(scene.dog) - 1
   person_end = scene.person[scene.person.size - 1]
   at_start = try segment_at(scene.dog, 0).span_near(scene.person[0], squared_leash)
   at_end = try segment_at(scene.dog, last_column).span_near(person_end, squared_leash)
   if at_start.low > 0.0 or at_end.high < 1.0 { return none }
 
+  reached = try sweep(scene, squared_leash, Row.starting_at(beginning))
+  proof ends_in_last_cell(scene, squared_leash)
+  if reached.last.low_on(last_column) is none { return none }
+  reached
+}
+
+// Like `explore`, for a dog that starts at a place that's in range, and may finish anywhere.
+pub fn explore_from(scene: Scene, leash: F64, start: Place) -> Reach? {
+  sweep(scene, scene.padded(leash) * scene.padded(leash), Row.starting_at(start))
+}
+
+// Takes the person from the first row to their last vertex, unless the dog can't keep up.
+fn sweep(scene: Scene, squared_leash: F64, take first: Row) -> Reach? {
+  row_count = segment_count(scene.person)
   stride = row_count.isqrt()
-  var row = Row { vertex: 0, stretches: [Stretch { first: 0, low: 0.0, last: 0 }] }
-  var kept = List<Row>()
+  var row = first, kept = List<Row>()
   for vertex in 0..row_count {
     invariant row.vertex == vertex and row.is_complete(scene, squared_leash)
 
@@ -152,7 +191,5 @@ pub fn explore(scene: Scene, leash: F64) -> Reach? {
     }
   }
 
-  proof ends_in_last_cell(scene, squared_leash)
-  if row.low_on(last_column) is none { return none }
-  Reach { squared_leash, kept }
+  Reach { squared_leash, kept, last: row }
 }

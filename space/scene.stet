@@ -17,7 +17,11 @@ const promised_rounding = 1e-13
 // that works. Its errors come to about 30 epsilons. Twice the padding is well within the promise.
 const padding_share = 64.0 * F64.epsilon()
 
+// Says how much of its path the dog has to walk. The person always walks all of theirs.
+pub type Scope = whole_path | any_part
+
 pub type Scene {
+  pub readonly scope: Scope = :whole_path,
   pub readonly person: List<Vector>,
   pub readonly dog: List<Vector>,
   pub readonly dog_boxes: Boxes,
@@ -45,6 +49,15 @@ pub fn Scene.new(person: [Point], dog: [Point]) -> Scene {
   scaled_dog = scaled(dog, origin, exponent)
   dog_boxes = Boxes(scaled_dog)
   Scene { person: scaled(person, origin, exponent), dog: scaled_dog, dog_boxes, extent, exponent }
+}
+
+pub fn Scene.for_any_part(take self) -> Scene { Scene { ..self, scope: :any_part } }
+
+// Returns the scene in which both walk their paths backward.
+pub fn Scene.reversed(self) -> Scene {
+  dog = @dog.reversed()
+  dog_boxes = Boxes(dog)
+  Scene { ..self, person: @person.reversed(), dog, dog_boxes }
 }
 
 pub spec fn Scene.has_sizes(self, person_size: Int, dog_size: Int) -> Bool {

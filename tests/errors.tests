@@ -8,6 +8,7 @@ type FloatCall =
   | rounding
   | vertex_verdict
   | vertex_distance
+  | part_verdict
   | vertex_part_verdict
   | vertex_part_distance
 
@@ -18,6 +19,7 @@ fn FloatCall.run(self, person: [Point], dog: [Point]) fails InputError {
     :rounding => _ = frechet.rounding(person, dog)
     :vertex_verdict => _ = frechet.vertex_within(person, dog, 1.0)
     :vertex_distance => _ = frechet.vertex_distance(person, dog)
+    :part_verdict => _ = frechet.part_within(person, dog, 1.0)
     :vertex_part_verdict => _ = frechet.vertex_part_within(person, dog, 1.0)
     :vertex_part_distance => _ = frechet.vertex_part_distance(person, dog)
   }

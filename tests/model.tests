@@ -9,6 +9,15 @@ import frechet { Pair, Point, Position }
 type Exact = List<Integer>
 
 pub fn leash_works(person: [Point], dog: [Point], leash: F64) -> Bool {
+  has_walk(person, dog, leash, is_whole: true)
+}
+
+// The same question for a dog that may start and finish anywhere on its path.
+pub fn some_part_works(person: [Point], dog: [Point], leash: F64) -> Bool {
+  has_walk(person, dog, leash, is_whole: false)
+}
+
+fn has_walk(person: [Point], dog: [Point], leash: F64, is_whole: Bool) -> Bool {
   unit = common_unit(person + dog, [leash])
   paths = [exact_path(person, unit), exact_path(dog, unit)]
   squared_leash = square(exactly(leash, unit))
@@ -16,20 +25,28 @@ pub fn leash_works(person: [Point], dog: [Point], leash: F64) -> Bool {
   ends = [paths[0].size - 1, paths[1].size - 1]
   for (i, j) in [(0, 0), (ends[0], ends[1])] {
     gap = minus(paths[0][i], paths[1][j])
-    if dot(gap, gap).compare(squared_leash) > 0 { return false }
+    if is_whole and dot(gap, gap).compare(squared_leash) > 0 { return false }
   }
 
   // Each turn is who stays, the segment that they're on, and the segment that the other is on.
   var turns: List<(Int, Int, Int)> = [(0, 0, 0), (1, 0, 0)], seen = Set<(Int, Int, Int)>()
+
+  // A part's first turn has the dog on any segment, and the person yet to pass their first vertex.
+  if not is_whole {
+    turns = List.filled_by(ends[1], segment => (1, Int(segment), -1))
+  }
+
   while turns.pop() is some((stayer, stays_on, from)) {
     passer = 1 - stayer
-    if stays_on == ends[stayer] - 1 and from == ends[passer] - 1 { return true }
+    if is_whole and stays_on == ends[stayer] - 1 and from == ends[passer] - 1 { return true }
 
     var passed = List<Chord>()
-    for vertex in from + 1..ends[passer] {
+    last = if passer == 0 and not is_whole { ends[0] } else { ends[passer] - 1 }
+    for vertex in from + 1..=last {
       chord = chord_of(paths[stayer][stays_on..stays_on + 2], paths[passer][vertex], squared_leash)
         else break
       if not passed.all(before => can_precede(before, chord)) { break }
+      if vertex == ends[passer] { return true }
       passed.push(chord)
       if not seen.has((passer, vertex, stays_on)) {
         seen.add((passer, vertex, stays_on))
@@ -138,6 +155,13 @@ test "the model is exact to the last bit" {
   expect leash_works(line, doubles_back, 5.0) and leash_works(doubles_back, line, 5.0)
   expect not leash_works(line, doubles_back, (5.0).nextafter(0.0))
   expect not leash_works(doubles_back, line, (5.0).nextafter(0.0))
+}
+
+test "so is the model for parts" {
+  line = [Point { x: -50.0, y: 0.0 }, Point { x: 7.0, y: 0.0 }, Point { x: 50.0, y: 0.0 }]
+  wrong_way = [14.0, 6.0].map(x => Point { x, y: 3.0 })
+  expect some_part_works(wrong_way, line, 5.0)
+  expect not some_part_works(wrong_way, line, (5.0).nextafter(0.0))
 }
 
 test "the vertex-only model is too" {

@@ -1,0 +1,73 @@
+// Chooses among the parts of the dog's path that fit a leash, and finds a route for the one chosen.
+
+import ./reach { Reach, Row }
+import ./route
+import ./scene { Scene, Vector }
+import ./segment { Place, segment_at, segment_count }
+
+// `dog_segments` is a route from `start` to `end`, of the kind that `route.trace` returns.
+pub data Choice { start: Place, end: Place, dog_segments: List<Size> }
+
+// `reached` is from a search for any part, with this leash. Its last row has every end. The starts
+// that go with one of those are found by walking both paths backward from it.
+pub fn choose(scene: Scene, leash: F64, reached: Reach) -> Choice {
+  end = nearest(scene, closest_places(scene, reached.last))
+
+  // The end may be at the very limit of the leash, and the way back rounds differently. So that's
+  // padded a second time.
+  (backward, from) = (scene.reversed(), mirrored(scene.dog, end))
+  way_back = reach.explore_from(backward, leash + scene.padding(), from)
+    else panic("an end that was reached has a start")
+
+  // The end itself comes first if it's a start too, so that a part of one place has no length.
+  var starts = closest_places(backward, way_back.last)
+  if way_back.last.low_on(from.segment) == from.fraction { starts.insert(0, from) }
+  to = nearest(backward, starts)
+
+  // Both routes give the dog's segment at each of the person's vertices but the one they set out
+  // from.
+  traced = route.trace(backward, way_back, to)
+  dog_segments = List.filled_by(traced.size, k => {
+    if k == traced.size - 1 {
+      end.segment
+    } else {
+      mirrored_segment(scene.dog, traced[traced.size - 2 - k])
+    }
+  })
+
+  Choice { start: if to == from { end } else { mirrored(scene.dog, to) }, end, dog_segments }
+}
+
+// Returns, in order, the places in the last row where the dog comes closest to the person.
+fn closest_places(scene: Scene, row: Row) -> List<Place> {
+  var places = List<Place>()
+  for segment in 0..segment_count(scene.dog) {
+    low = row.low_on(segment) else continue
+    fraction = max(segment_at(scene.dog, segment).nearest(person_end(scene)), low)
+
+    // A vertex that the dog can pass is left to the next segment. Otherwise it could win a tie
+    // with a place just beyond it, which is nearer by less than the rounding.
+    if fraction == 1.0 and row.low_on(segment + 1) == 0.0 { continue }
+    places.push(Place { segment, fraction })
+  }
+
+  places
+}
+
+fn nearest(scene: Scene, places: [Place]) -> Place {
+  distances = places.map(place => {
+    run = segment_at(scene.dog, place.segment)
+    (person_end(scene) - run.start - (run.end - run.start) * place.fraction).length()
+  })
+
+  places[scene.first_nearest(distances)]
+}
+
+fn person_end(scene: Scene) -> Vector { scene.person[scene.person.size - 1] }
+
+// Returns the same place, counted from the path's other end.
+fn mirrored(path: [Vector], place: Place) -> Place {
+  Place { segment: mirrored_segment(path, place.segment), fraction: 1.0 - place.fraction }
+}
+
+fn mirrored_segment(path: [Vector], segment: Size) -> Size { segment_count(path) - 1 - segment }
