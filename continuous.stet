@@ -53,18 +53,24 @@ pub fn bounds(person: [Point], dog: [Point], scene: Scene, precision: F64) -> Bo
 
   // The rest of the precision is for the padding of the search, and of the upper bound.
   goal = precision - scene.rounding() / 2.0
-  at_ends = gap_at_ends(person, dog)
-  var bracket = first_bracket(scene, at_ends, goal)
-  for _ in 0..max_tries {
-    if bracket.enough - bracket.low <= goal { break }
-    leash = bracket.low + (bracket.enough - bracket.low) / 2.0
-    match reach.explore(scene, leash) {
-      some(reached) => bracket = Bracket { low: bracket.low, enough: leash, reached }
-      none => bracket.low = leash
-    }
+  bracket = narrow_bracket(scene, gap_at_ends(person, dog), goal)
+  pairing = walk_whole(person, dog, scene, bracket.reached)
+  Bounds { low: bracket.low, high: pairing.leash() + scene.padding(), pairing }
+}
+
+// Like `bounds`, for a scene in which any part of the dog's path will do. The part is chosen from
+// those that fit a leash that's no shorter than its pairing's, so it's also the choice for that.
+pub fn part_bounds(person: [Point], dog: [Point], scene: Scene, precision: F64) -> Bounds {
+  proved require scene.has_sizes(person.size, dog.size)
+
+  if person == dog {
+    return Bounds { low: 0.0, high: 0.0, pairing: in_step(person, dog) }
   }
 
-  pairing = walk_whole(person, dog, scene, bracket.reached)
+  // Choosing the part pads the leash once more. No pair is known in advance to need any leash.
+  goal = precision - 0.75 * scene.rounding()
+  bracket = narrow_bracket(scene, 0.0, goal)
+  pairing = walk_part(person, dog, scene, bracket.enough, bracket.reached)
   Bounds { low: bracket.low, high: pairing.leash() + scene.padding(), pairing }
 }
 
@@ -87,6 +93,23 @@ pub fn gap_at_ends(person: [Point], dog: [Point]) -> F64 {
 
 // The distance is at least `low`, and the search got through with the leash `enough`.
 data Bracket { low: F64, enough: F64, reached: Reach }
+
+// Halves the first bracket until it's no wider than the goal.
+fn narrow_bracket(scene: Scene, at_ends: F64, goal: F64) -> Bracket {
+  claim is_ruled_out(scene, at_ends, result.low)
+
+  var bracket = first_bracket(scene, at_ends, goal)
+  for _ in 0..max_tries {
+    if bracket.enough - bracket.low <= goal { break }
+    leash = bracket.low + (bracket.enough - bracket.low) / 2.0
+    match reach.explore(scene, leash) {
+      some(reached) => bracket = Bracket { low: bracket.low, enough: leash, reached }
+      none => bracket.low = leash
+    }
+  }
+
+  bracket
+}
 
 // Doubles the leash that the ends need until it's enough. A long leash reaches more of the map, so
 // it's cheaper to come up from below.

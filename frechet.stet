@@ -26,6 +26,7 @@ pub type Pair = pairing.Pair
 pub type Pairing = pairing.Pairing
 pub type Bounds = continuous.Bounds
 pub type Part = route_part.Part
+pub type PartBounds = route_part.PartBounds
 
 // A point with integer coordinates, each within ±10^18. Leave out z for a point in the plane.
 pub type GridPoint = grid_point.GridPoint
@@ -88,19 +89,8 @@ pub fn distance(person: [Point], dog: [Point], precision: F64) -> Bounds fails I
   claim if succeeds and identical(person, dog) { result.pairing.is_in_step() }
 
   scene = checked_scene(person, dog)
-  is_possible = precision >= scene.rounding()  // A NaN isn't.
-  if not is_possible { fail :bad_precision(scene.rounding()) }
-
-  bounds = continuous.bounds(person, dog, scene, precision)
-  is_tight = bounds.high - bounds.low <= precision
-  if not is_tight {
-    panic("rounding should leave the bounds within the precision")
-  }
-
-  is_in_order = 0.0 <= bounds.low <= bounds.pairing.leash() <= bounds.high
-  if not is_in_order { panic("the pairing's leash should be between the bounds") }
-
-  bounds
+  check_precision(scene, precision)
+  as_tight_as(continuous.bounds(person, dog, scene, precision), precision)
 }
 
 // Returns the most that rounding can add to or take from a gap or a bound for these paths. It's
@@ -187,6 +177,16 @@ pub fn part_within(recording: [Point], route: [Point], leash: F64) -> Part? fail
   part_of(route, respecting(found, leash + scene.rounding()))
 }
 
+// Like `distance`, but for the least distance between the recording and any part of the route. The
+// part is chosen as in `part_within`, from those that fit its pairing's leash.
+pub fn part_distance(recording: [Point], route: [Point], precision: F64) -> PartBounds
+    fails InputError {
+  scene = checked_scene(recording, route).for_any_part()
+  check_precision(scene, precision)
+  bounds = as_tight_as(continuous.part_bounds(recording, route, scene, precision), precision)
+  PartBounds { low: bounds.low, high: bounds.high, part: part_of(route, bounds.pairing) }
+}
+
 // Vertex-only mode for a part. Its pairing's `leash()` is the least of any part, up to rounding.
 // It's chosen from the parts that fit that leash, as in `part_within`.
 pub fn vertex_part_distance(recording: [Point], route: [Point]) -> Part fails InputError {
@@ -227,6 +227,18 @@ fn respecting(take found: Pairing, longest: F64) -> Pairing {
   found
 }
 
+fn as_tight_as(take bounds: Bounds, precision: F64) -> Bounds {
+  is_tight = bounds.high - bounds.low <= precision
+  if not is_tight {
+    panic("rounding should leave the bounds within the precision")
+  }
+
+  is_in_order = 0.0 <= bounds.low <= bounds.pairing.leash() <= bounds.high
+  if not is_in_order { panic("the pairing's leash should be between the bounds") }
+
+  bounds
+}
+
 spec fn is_path(points: [Point]) -> Bool {
   points.size > 0 and every point in points { is_point(point) }
 }
@@ -258,6 +270,11 @@ fn is_out_of_range(point: Point) -> Bool {
 
 fn check_leash(leash: F64) fails InputError {
   if leash.is_nan() or leash < 0.0 { fail :bad_leash }
+}
+
+fn check_precision(scene: Scene, precision: F64) fails InputError {
+  is_possible = precision >= scene.rounding()  // A NaN isn't.
+  if not is_possible { fail :bad_precision(scene.rounding()) }
 }
 
 fn check_not_empty(person_size: Size, dog_size: Size) fails InputError {

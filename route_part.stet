@@ -13,6 +13,10 @@ pub data Part {
   pairing: Pairing,
 }
 
+// The least distance to any part is at least `low` and at most `high`, rounding included. So is the
+// `leash()` of this part's pairing.
+pub data PartBounds { low: F64, high: F64, part: Part }
+
 // Returns the part that the dog covers in a pairing.
 pub fn part_of(route: [Point], take pairing: Pairing) -> Part {
   (start, end) = (pairing.pairs[0].dog, pairing.pairs[pairing.pairs.size - 1].dog)

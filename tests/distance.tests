@@ -94,7 +94,7 @@ test "a very short segment still counts, and doesn't overflow" {
 }
 
 // Cuts each segment into equal pieces.
-fn sampled(points: [Point], pieces: Int) -> List<Point> {
+pub fn sampled(points: [Point], pieces: Int) -> List<Point> {
   var samples: List<Point> = [points[0]]
   for k in 1..points.size {
     (a, b) = (points[k - 1], points[k])

@@ -9,6 +9,7 @@ type FloatCall =
   | vertex_verdict
   | vertex_distance
   | part_verdict
+  | part_distance
   | vertex_part_verdict
   | vertex_part_distance
 
@@ -20,6 +21,7 @@ fn FloatCall.run(self, person: [Point], dog: [Point]) fails InputError {
     :vertex_verdict => _ = frechet.vertex_within(person, dog, 1.0)
     :vertex_distance => _ = frechet.vertex_distance(person, dog)
     :part_verdict => _ = frechet.part_within(person, dog, 1.0)
+    :part_distance => _ = frechet.part_distance(person, dog, 1.0)
     :vertex_part_verdict => _ = frechet.vertex_part_within(person, dog, 1.0)
     :vertex_part_distance => _ = frechet.vertex_part_distance(person, dog)
   }

@@ -20,6 +20,12 @@ fn expect_in_step(points: [Point]) {
 
   // The part that it's matched to is the whole path, so those pairings are the same.
   var parts: List<Part> = [frechet.vertex_part_distance(points, points)]
+  for precision in [frechet.rounding(points, points), F64.infinity()] {
+    bounds = frechet.part_distance(points, points, precision)
+    expect bounds.low == 0.0 and bounds.high == 0.0
+    parts.push(bounds.part)
+  }
+
   for leash in [0.0, 1000.0, F64.infinity()] {
     parts.push(frechet.part_within(points, points, leash) else panic("any leash is enough"))
     parts.push(frechet.vertex_part_within(points, points, leash) else panic("any leash is enough"))
