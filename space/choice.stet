@@ -13,29 +13,29 @@ pub data Choice { start: Place, end: Place, dog_segments: List<Size> }
 pub fn choose(scene: Scene, leash: F64, reached: Reach) -> Choice {
   end = nearest(scene, closest_places(scene, reached.last))
 
+  // The segments beyond the end are left out, or a generous leash would have the trace look at all
+  // of them in every row.
+  backward = scene.reversed(dog_size: end.segment + 2)
+  from = Place { segment: 0, fraction: 1.0 - end.fraction }
+
   // The end may be at the very limit of the leash, and the way back rounds differently. So that's
   // padded a second time.
-  (backward, from) = (scene.reversed(), mirrored(scene.dog, end))
   way_back = reach.explore_from(backward, leash + scene.padding(), from)
     else panic("an end that was reached has a start")
 
   // The end itself comes first if it's a start too, so that a part of one place has no length.
   var starts = closest_places(backward, way_back.last)
-  if way_back.last.low_on(from.segment) == from.fraction { starts.insert(0, from) }
+  if way_back.last.low_on(0) == from.fraction { starts.insert(0, from) }
   to = nearest(backward, starts)
+  start = Place { segment: end.segment - to.segment, fraction: 1.0 - to.fraction }
 
-  // Both routes give the dog's segment at each of the person's vertices but the one they set out
-  // from.
+  // A route has the dog's segment at each of the person's vertices but the one they set out from.
   traced = route.trace(backward, way_back, to)
-  dog_segments = List.filled_by(traced.size, k => {
-    if k == traced.size - 1 {
-      end.segment
-    } else {
-      mirrored_segment(scene.dog, traced[traced.size - 2 - k])
-    }
+  dog_segments: List<Size> = List.filled_by(traced.size, k => {
+    if k == traced.size - 1 { end.segment } else { end.segment - traced[traced.size - 2 - k] }
   })
 
-  Choice { start: if to == from { end } else { mirrored(scene.dog, to) }, end, dog_segments }
+  Choice { start: if to == from { end } else { start }, end, dog_segments }
 }
 
 // Returns, in order, the places in the last row where the dog comes closest to the person.
@@ -64,10 +64,3 @@ fn nearest(scene: Scene, places: [Place]) -> Place {
 }
 
 fn person_end(scene: Scene) -> Vector { scene.person[scene.person.size - 1] }
-
-// Returns the same place, counted from the path's other end.
-fn mirrored(path: [Vector], place: Place) -> Place {
-  Place { segment: mirrored_segment(path, place.segment), fraction: 1.0 - place.fraction }
-}
-
-fn mirrored_segment(path: [Vector], segment: Size) -> Size { segment_count(path) - 1 - segment }

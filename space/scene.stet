@@ -53,9 +53,9 @@ pub fn Scene.new(person: [Point], dog: [Point]) -> Scene {
 
 pub fn Scene.for_any_part(take self) -> Scene { Scene { ..self, scope: :any_part } }
 
-// Returns the scene in which both walk their paths backward.
-pub fn Scene.reversed(self) -> Scene {
-  dog = @dog.reversed()
+// Returns the scene in which both walk backward, and the dog has only its first few points.
+pub fn Scene.reversed(self, dog_size: Size) -> Scene {
+  dog = @dog.first_items(dog_size).reversed()
   dog_boxes = Boxes(dog)
   Scene { ..self, person: @person.reversed(), dog, dog_boxes }
 }

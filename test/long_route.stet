@@ -1,0 +1,67 @@
+// Matches recordings of 30,000 points to routes of 100,000. Each answer is known, and has to come
+// within the 10 seconds that the ticket allows. They all take well under one.
+import frechet { GridPoint, Part, Point }
+
+const size = 100_000
+
+fn confirm(what: Str, check: fn() -> Bool fails frechet.InputError) {
+  start = Clock.monotonic()
+  if not check() { panic("wrong answer: {what}") }
+
+  taken = Clock.monotonic() - start
+  if taken > 10s { panic("{what} took {taken}") }
+}
+
+fn is_between(found: Part?, route: [Point], start: Size, end: Size) -> Bool {
+  found is some(part)
+    and (part.start.vertex, part.start.point) == (start, route[start])
+    and (part.end.vertex, part.end.point) == (end, route[end])
+    and part.pairing.leash().is_near(3.0, 0.001)
+}
+
+// The recording follows 30,000 of the route's points from `start` on, at a height of 3.
+fn follow(name: Str, route: [Point], start: Size) {
+  end = start + 29_999
+  recording = route[start..=end].map(point => Point { ..point, z: 3.0 })
+
+  confirm("{name}: distance", () => {
+    bounds = frechet.part_distance(recording, route, 1e-6)
+    bounds.low <= 3.0 <= bounds.high and is_between(bounds.part, route, start, end)
+  })
+
+  confirm("{name}: short leash", () => frechet.part_within(recording, route, 2.99) is none)
+  confirm("{name}: generous leash", () => {
+    is_between(frechet.part_within(recording, route, 1000.0), route, start, end)
+  })
+
+  // On this leash, a route that doubles back has other parts that fit and come first.
+  confirm("{name}: endless leash", () => {
+    frechet.part_within(recording, route, F64.infinity()) is some(found)
+      and found.end.point == route[end]
+  })
+
+  confirm("{name}: vertices", () => {
+    is_between(frechet.vertex_part_distance(recording, route), route, start, end)
+  })
+
+  confirm("{name}: integers", () => {
+    found = frechet.grid_part_distance(in_millimeters(recording), in_millimeters(route))
+    (found.start, found.end) == (start, end) and found.pairing.squared_leash() == 9_000_000
+  })
+}
+
+fn in_millimeters(path: [Point]) -> List<GridPoint> {
+  path.map(point => GridPoint { x: whole(point.x), y: whole(point.y), z: whole(point.z) })
+}
+
+fn whole(meters: F64) -> Int { (meters * 1000.0).round().to_int() else panic("it's finite") }
+
+fn main() {
+  road = List.filled_by(size, k => Point { x: 5.0 * F64(k), y: 200.0 * (F64(k) / 100.0).sin() })
+  for start in [0, 30_000, 70_000] { follow("from {start}", road, start) }
+
+  // Here two places that are far apart along the route stay in range of the recording.
+  half = road[..size / 2]
+  follow("twice over", half + half, 10_000)
+  follow("on the way back", half + half.reversed(), 60_000)
+}
