@@ -67,9 +67,9 @@ pub fn part_bounds(person: [Point], dog: [Point], scene: Scene, precision: F64) 
     return Bounds { low: 0.0, high: 0.0, pairing: in_step(person, dog) }
   }
 
-  // Choosing the part pads the leash once more. No pair is known in advance to need any leash.
+  // Choosing the part pads the leash once more.
   goal = precision - 0.75 * scene.rounding()
-  bracket = narrow_bracket(scene, 0.0, goal)
+  bracket = narrow_bracket(scene, gap_to_reach_ends(scene), goal)
   pairing = walk_part(person, dog, scene, bracket.enough, bracket.reached)
   Bounds { low: bracket.low, high: pairing.leash() + scene.padding(), pairing }
 }
@@ -89,6 +89,19 @@ pub fn gap_at_ends(person: [Point], dog: [Point]) -> F64 {
   first = pair_of(person, dog, at_vertex(person, 0), at_vertex(dog, 0))
   last = pair_of(person, dog, at_vertex(person, person.size - 1), at_vertex(dog, dog.size - 1))
   max(first.gap, last.gap)
+}
+
+// Every part needs this much, since the dog has to be somewhere when the person starts and
+// finishes.
+pub fn gap_to_reach_ends(scene: Scene) -> F64 {
+  var to_first = F64.infinity(), to_last = F64.infinity()
+  for index in 0..segment_count(scene.dog) {
+    run = segment_at(scene.dog, index)
+    to_first = min(to_first, run.squared_distance(scene.person[0]))
+    to_last = min(to_last, run.squared_distance(scene.person[scene.person.size - 1]))
+  }
+
+  scene.unscaled(max(to_first, to_last).sqrt())
 }
 
 // The distance is at least `low`, and the search got through with the leash `enough`.

@@ -81,6 +81,8 @@ pub fn Scene.first_nearest(self, distances: [F64]) -> Size {
     else panic("the least is one of them")
 }
 
+pub fn Scene.unscaled(self, length: F64) -> F64 { length.ldexp(@exponent) }
+
 // These two are in the caller's units.
-pub fn Scene.padding(self) -> F64 { (padding_share * @extent).ldexp(@exponent) }
-pub fn Scene.rounding(self) -> F64 { (promised_rounding * @extent).ldexp(@exponent) }
+pub fn Scene.padding(self) -> F64 { @unscaled(padding_share * @extent) }
+pub fn Scene.rounding(self) -> F64 { @unscaled(promised_rounding * @extent) }

@@ -37,6 +37,12 @@ test "a part may start and end in mid-segment" {
   expect frechet.distance(recording, route, 1e-6).pairing.leash().is_near(50.160, 0.001)
 }
 
+test "if one of the recording's ends sets the distance, any precision finds it" {
+  recording = each(path([(2.0, 3.0), (7.0, 1.0)]), path([(2.0, 1.0), (7.0, 3.0)]))
+  bounds = frechet.part_distance(recording, along_x([0.0, 10.0]), F64.infinity())
+  expect bounds.low.is_near(3.0, 1e-12) and bounds.high.is_near(3.0, 1e-12)
+}
+
 test "a part never runs backward" {
   expect is_match(checked_part(along_x([70.0, 30.0]), along_x([0.0, 100.0])), 20.0, 50.0, 50.0)
 }
