@@ -34,6 +34,13 @@ pub fn pair_within(person: [Point], dog: [Point], scene: Scene, leash: F64) -> P
 // Like `pair_within`, for a scene in which any part of the dog's path will do.
 pub fn pair_part_within(person: [Point], dog: [Point], scene: Scene, leash: F64) -> Pairing? {
   proved require scene.has_sizes(person.size, dog.size)
+  claim if result is some(found) {
+    found.is_sound_for_part(person, dog)
+  } else {
+    is_blocked(scene, leash)
+  }
+
+  claim if person == dog { result is some(found) and found.is_in_step() }
 
   if person == dog { return in_step(person, dog) }
 
@@ -62,6 +69,9 @@ pub fn bounds(person: [Point], dog: [Point], scene: Scene, precision: F64) -> Bo
 // those that fit a leash that's no shorter than its pairing's, so it's also the choice for that.
 pub fn part_bounds(person: [Point], dog: [Point], scene: Scene, precision: F64) -> Bounds {
   proved require scene.has_sizes(person.size, dog.size)
+  claim result.pairing.is_sound_for_part(person, dog)
+    and is_ruled_out(scene, gap_to_reach_ends(scene), result.low)
+  claim if person == dog { result.pairing.is_in_step() }
 
   if person == dog {
     return Bounds { low: 0.0, high: 0.0, pairing: in_step(person, dog) }
@@ -159,6 +169,7 @@ fn walk_whole(person: [Point], dog: [Point], scene: Scene, reached: Reach) -> Pa
 
 fn walk_part(person: [Point], dog: [Point], scene: Scene, leash: F64, reached: Reach) -> Pairing {
   proved require scene.has_sizes(person.size, dog.size)
+  claim result.is_sound_for_part(person, dog)
 
   chosen = choice.choose(scene, leash, reached)
   walk(person, dog, scene, chosen.start, chosen.end, chosen.dog_segments)
@@ -187,15 +198,20 @@ fn walk(
   loop {
     // Every pair comes from `pair_of`, on positions that lie on the paths.
     invariant are_measured(person, dog, pairs)
-    invariant 0 <= i < dog_segments.size and 0 <= j <= dog_segments[i]
+    invariant 0 <= i < dog_segments.size and start.segment <= j <= dog_segments[i]
+    invariant pairs.size > 0 and pairs[0].dog.is_same(position_of(dog, start))
     invariant goes_forward(pairs) and latest(pairs).person.is_at(i)
     invariant latest(pairs).dog.is_on(dog, j)
-    invariant i == dog_segments.size - 1 or j < dog_segments[i] or latest(pairs).dog.is_at(j)
+    invariant j < end.segment or latest(pairs).dog.is_no_later(j, end.fraction)
+    invariant i == dog_segments.size - 1
+      or j < dog_segments[i]
+      or (j == start.segment and pairs.size == 1)
 
     spec from = j
     spec before = pairs
     person_stops = stops.choose(segment_at(scene.person, i), scene.dog[j + 1..dog_segments[i] + 1])
     for k, stop in person_stops {
+      invariant pairs.size > 0 and identical(pairs[0], before[0])
       invariant j == from + k and goes_forward(pairs) and are_measured(person, dog, pairs)
       invariant if k == 0 {
         identical(pairs, before)
@@ -215,16 +231,12 @@ fn walk(
 
     spec first = i
     spec middle = pairs
-
-    // What's in range of a vertex is all in one piece, and has a place between the two ends. So a
-    // stop that's beyond one of those is still in range when it's moved there.
     low = if j == start.segment { start.fraction } else { 0.0 }
     high = if j == end.segment { end.fraction } else { 1.0 }
-    dog_stops: List<Fraction> = stops.choose(
-      segment_at(scene.dog, j),
-      scene.person[i + 1..last + 1],
-    ).map(stop => stop.clamp(low, high))
+    dog_stops =
+      stops.choose_between(segment_at(scene.dog, j), scene.person[i + 1..last + 1], low, high)
     for k, stop in dog_stops {
+      invariant pairs.size > 0 and identical(pairs[0], middle[0])
       invariant i == first + k and goes_forward(pairs) and are_measured(person, dog, pairs)
       invariant if k == 0 {
         identical(pairs, middle)

@@ -171,6 +171,20 @@ pub fn grid_within(person: [GridPoint], dog: [GridPoint], squared_leash: i128) -
 // and the earliest on a tie. Then the start is the nearest to its first point, and the latest on a
 // tie. But a recording that equals the route gets all of it.
 pub fn part_within(recording: [Point], route: [Point], leash: F64) -> Part? fails InputError {
+  claim terminates
+  claim fails == not (is_path(recording) and is_path(route) and leash >= 0.0)
+  claim if succeeds and result is some(found) {
+    found.is_sound(recording, route) and found.pairing.leash() <= leash + rounding(recording, route)
+  }
+
+  claim if succeeds and result is none {
+    map.is_blocked(Scene(recording, route).for_any_part(), leash)
+  }
+
+  claim if succeeds and identical(recording, route) {
+    result is some(found) and found.is_in_step_with(route)
+  }
+
   scene = checked_scene(recording, route).for_any_part()
   check_leash(leash)
   found = try continuous.pair_part_within(recording, route, scene, leash)
@@ -181,6 +195,23 @@ pub fn part_within(recording: [Point], route: [Point], leash: F64) -> Part? fail
 // part is chosen as in `part_within`, from those that fit its pairing's leash.
 pub fn part_distance(recording: [Point], route: [Point], precision: F64) -> PartBounds
     fails InputError {
+  claim terminates
+  claim fails
+    == not (is_path(recording) and is_path(route) and precision >= rounding(recording, route))
+  claim if succeeds { result.part.is_sound(recording, route) }
+  claim if succeeds { result.high - result.low <= precision }
+  claim if succeeds {
+    0.0 <= result.low <= result.part.pairing.leash() <= result.high
+  }
+
+  claim if succeeds {
+    parts = Scene(recording, route).for_any_part()
+    continuous.is_ruled_out(parts, continuous.gap_to_reach_ends(parts), result.low)
+  }
+
+  claim if fails :bad_precision(finest) { identical(finest, rounding(recording, route)) }
+  claim if succeeds and identical(recording, route) { result.part.is_in_step_with(route) }
+
   scene = checked_scene(recording, route).for_any_part()
   check_precision(scene, precision)
   bounds = as_tight_as(continuous.part_bounds(recording, route, scene, precision), precision)

@@ -75,6 +75,11 @@ pub spec fn Position.is_on(self, path: [Point], segment: Int) -> Bool {
     and (@is_at(segment) or @is_at(segment + 1) or (@vertex == segment and path.size > 1))
 }
 
+// For a position that's on the segment, says that it's no more than a fraction of the way along.
+pub spec fn Position.is_no_later(self, segment: Int, fraction: F64) -> Bool {
+  fraction == 1.0 or (@vertex == segment and @fraction <= fraction)
+}
+
 pub spec fn Position.is_same(self, other: Position) -> Bool {
   @vertex == other.vertex and @fraction == other.fraction
 }

@@ -13,6 +13,19 @@ pub data Part {
   pairing: Pairing,
 }
 
+// The pairing leads from the beginnings of the recording and this part to their ends, and keeps
+// every other rule for pairings.
+pub spec fn Part.is_sound(self, recording: [Point], route: [Point]) -> Bool {
+  @pairing.is_sound_for_part(recording, route)
+    and identical(@start, @pairing.pairs[0].dog)
+    and identical(@end, @pairing.pairs[@pairing.pairs.size - 1].dog)
+}
+
+// It's the whole route, and the two are always at vertices with the same index.
+pub spec fn Part.is_in_step_with(self, route: [Point]) -> Bool {
+  @start.is_at(0) and @end.is_at(route.size - 1) and @pairing.is_in_step()
+}
+
 // The least distance to any part is at least `low` and at most `high`, rounding included. So is the
 // `leash()` of this part's pairing.
 pub data PartBounds { low: F64, high: F64, part: Part }

@@ -11,6 +11,8 @@ pub data Choice { start: Place, end: Place, dog_segments: List<Size> }
 // `reached` is from a search for any part, with this leash. Its last row has every end. The starts
 // that go with one of those are found by walking both paths backward from it.
 pub fn choose(scene: Scene, leash: F64, reached: Reach) -> Choice {
+  claim route.is_route(scene, result.dog_segments, result.end)
+
   end = nearest(scene, closest_places(scene, reached.last))
 
   // The segments beyond the end are left out, or a generous leash would have the trace look at all

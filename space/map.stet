@@ -15,15 +15,24 @@ pub spec fn is_blocked(scene: Scene, leash: F64) -> Bool {
   }
 }
 
-// The walk leads from both beginnings to both ends, a cell at a time.
+// The walk leads a cell at a time from the person's beginning to their end. The dog goes from its
+// own beginning to its end too, unless any part of its path will do.
 pub spec fn gets_through(scene: Scene, squared_leash: F64, walk: [Entry]) -> Bool {
   walk.size > 0
-    and walk[0] == Entry { row: 0, column: 0, person: 0.0, dog: 0.0 }
-    and is_in(span_near(scene.dog, 0, scene.person, 0, squared_leash), 0.0)
+    and walk[0].row == 0
+    and walk[0].person == 0.0
+    and walk[0].column < segment_count(scene.dog)
+    and is_in(span_near(scene.dog, walk[0].column, scene.person, 0, squared_leash), walk[0].dog)
     and (every k in 1..walk.size { is_crossing(scene, squared_leash, walk[k - 1], walk[k]) })
     and walk[walk.size - 1].row == segment_count(scene.person)
-    and walk[walk.size - 1].column == segment_count(scene.dog) - 1
-    and walk[walk.size - 1].dog == 1.0
+    and (scene.scope is :any_part or spans_whole_path(scene, walk[0], walk[walk.size - 1]))
+}
+
+pub spec fn spans_whole_path(scene: Scene, first: Entry, last: Entry) -> Bool {
+  first.column == 0
+    and first.dog == 0.0
+    and last.column == segment_count(scene.dog) - 1
+    and last.dog == 1.0
 }
 
 // One walker passes a vertex. The other hasn't backed up, and is within the leash of that vertex.
@@ -78,5 +87,18 @@ pub proof fn is_not_always_blocked(scene: Scene, squared_leash: F64) {
     Entry { row: 0, column: 0, person: 0.0, dog: 0.0 },
     Entry { row: 0, column: 1, person: 0.5, dog: 0.0 },
     Entry { row: 1, column: 1, person: 0.0, dog: 1.0 },
+  ])
+}
+
+// And here's one along a part, which is in the middle of the dog's second segment.
+pub proof fn is_not_always_blocked_for_parts(scene: Scene, squared_leash: F64) {
+  require scene.has_sizes(2, 4), scene.scope is :any_part
+  require every a in scene.person {
+    every b in scene.dog[1..3] { (a - b).length_squared() <= squared_leash }
+  }
+
+  claim gets_through(scene, squared_leash, [
+    Entry { row: 0, column: 1, person: 0.0, dog: 0.25 },
+    Entry { row: 1, column: 1, person: 0.0, dog: 0.75 },
   ])
 }

@@ -29,8 +29,14 @@ fn Row.starting_at(start: Place) -> Row {
 
 // The first row, for a dog that may start anywhere in range.
 fn Row.starting_anywhere(scene: Scene, squared_leash: F64) -> Row {
+  proved require scene.scope is :any_part
+  claim result.vertex == 0 and result.is_complete(scene, squared_leash)
+
   var row = Row { vertex: 0, stretches: [] }
   for column in 0..segment_count(scene.dog) {
+    invariant row.vertex == 0 and row.is_ordered() and row.ends_before(column)
+    invariant row.misses_nothing(scene, squared_leash, column)
+
     if segment_at(scene.dog, column).span_near(scene.person[0], squared_leash) is some(span) {
       row.add(Stretch { first: column, low: span.low, last: column })
     }
@@ -177,16 +183,27 @@ pub fn explore_from(scene: Scene, leash: F64, start: Place) -> Reach? {
 
 // Takes the person from the first row to their last vertex, unless the dog can't keep up.
 fn sweep(scene: Scene, squared_leash: F64, take first: Row) -> Reach? {
+  spec is_complete = (old first).vertex == 0 and (old first).is_complete(scene, squared_leash)
+  claim if is_complete {
+    match result {
+      some(reached) => reached.last.vertex == segment_count(scene.person)
+        and reached.last.is_complete(scene, squared_leash)
+      none => every walk: List<Entry> { not gets_through(scene, squared_leash, walk) }
+    }
+  }
+
   row_count = segment_count(scene.person)
   stride = row_count.isqrt()
   var row = first, kept = List<Row>()
   for vertex in 0..row_count {
-    invariant row.vertex == vertex and row.is_complete(scene, squared_leash)
+    invariant if is_complete {
+      row.vertex == vertex and row.is_complete(scene, squared_leash)
+    }
 
     if vertex % stride == 0 { kept.push(row) }
     row = row.next(scene, squared_leash)
     if row.stretches.is_empty() {
-      proof none_gets_past(scene, squared_leash, row.vertex)
+      proof if is_complete { none_gets_past(scene, squared_leash, row.vertex) }
       return none
     }
   }

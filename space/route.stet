@@ -41,6 +41,7 @@ pub fn trace(scene: Scene, reach: Reach, end: Place) -> List<Size> {
 pub spec fn is_route(scene: Scene, route: [Size], end: Place) -> Bool {
   route.size == segment_count(scene.person)
     and route[route.size - 1] == end.segment
+    and (every segment in route { segment <= end.segment })
     and every k in 1..route.size { route[k - 1] <= route[k] }
 }
 

@@ -35,6 +35,22 @@ pub fn choose(segment: Segment, vertices: [Vector]) -> List<Fraction> {
   held_back(stops)
 }
 
+// Like `choose`, for a walker who has to stay from `low` to `high`. What's in range of a vertex is
+// all in one piece, so if any of that is allowed, a stop is still in range when it's moved in.
+pub fn choose_between(
+  segment: Segment,
+  vertices: [Vector],
+  low: Fraction,
+  high: Fraction,
+) -> List<Fraction> {
+  require low <= high
+  claim result.size == vertices.size
+  claim every k in 1..result.size { result[k - 1] <= result[k] }
+  claim every stop in result { low <= stop <= high }
+
+  choose(segment, vertices).map(stop => min(max(stop, low), high))
+}
+
 // Lowers each stop that's beyond a later one.
 fn held_back(take stops: List<Fraction>) -> List<Fraction> {
   claim result.size == (old stops).size

@@ -8,8 +8,14 @@ spec fn earliest_dog(scene: Scene, squared_leash: F64, i: Int, j: Int) -> F64? {
   decreases max(i + j, 0)
   claim if result is some(low) { low >= 0.0 and 0 <= j < segment_count(scene.dog) }
 
-  if i == 0 and j == 0 { return 0.0 }
-  if not (i > 0 and 0 <= j < segment_count(scene.dog)) { return none }
+  if not (i >= 0 and 0 <= j < segment_count(scene.dog)) { return none }
+  if i == 0 and scene.scope is :any_part {
+    return first_in(span_near(scene.dog, j, scene.person, 0, squared_leash), 0.0)
+  }
+
+  if i == 0 {
+    return if j == 0 { 0.0 } else { none }
+  }
 
   from = if earliest_person(scene, squared_leash, i - 1, j) is none {
     earliest_dog(scene, squared_leash, i - 1, j)
@@ -155,6 +161,8 @@ proof fn none_gets_past(scene: Scene, squared_leash: F64, i: Int) {
 }
 
 proof fn ends_in_last_cell(scene: Scene, squared_leash: F64) {
+  require scene.scope is :whole_path
+
   spec last =
     earliest_dog(scene, squared_leash, segment_count(scene.person), segment_count(scene.dog) - 1)
   claim every walk: List<Entry> {
