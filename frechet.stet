@@ -6,6 +6,7 @@
 pub module
 
 import ./continuous
+import ./grid/fits { no_part_fits }
 import ./grid/parts as grid_parts
 import ./grid/point as grid_point
 import ./grid/table
@@ -235,6 +236,12 @@ pub fn vertex_part_within(recording: [Point], route: [Point], leash: F64) -> Par
 
 // Like `vertex_part_distance`, for integer points. The squared distance and the choice are exact.
 pub fn grid_part_distance(recording: [GridPoint], route: [GridPoint]) -> GridPart fails InputError {
+  claim never panics
+  claim terminates
+  claim fails == (recording.is_empty() or route.is_empty())
+  claim if succeeds { result.is_best(recording, route) }
+  claim if succeeds and recording == route { result.is_in_step_with(route) }
+
   check_not_empty(recording.size, route.size)
   grid_parts.part_within(recording, route, grid_point.max_squared_gap)
     else panic("no two points are further apart")
@@ -246,6 +253,21 @@ pub fn grid_part_within(
   route: [GridPoint],
   squared_leash: i128,
 ) -> GridPart? fails InputError {
+  claim never panics
+  claim terminates
+  claim fails == (recording.is_empty() or route.is_empty() or squared_leash < 0)
+  claim if succeeds {
+    match result {
+      some(found) =>
+        found.is_best(recording, route) and found.pairing.squared_leash() <= squared_leash
+      none => no_part_fits(recording, route, squared_leash)
+    }
+  }
+
+  claim if succeeds and recording == route {
+    result is some(found) and found.is_in_step_with(route)
+  }
+
   check_not_empty(recording.size, route.size)
   if squared_leash < 0 { fail :bad_leash }
   grid_parts.part_within(recording, route, squared_leash)

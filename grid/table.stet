@@ -41,11 +41,14 @@ pub spec fn is_hop(from: GridPair, to: GridPair) -> Bool {
     and to.person + to.dog > from.person + from.dog
 }
 
+// A list of pairs for claims, which unlike one in memory may have any length.
+pub spec data Hops { pairs: List<GridPair> }
+
 // However the two hop along, they're at least this far apart at some point.
 pub spec fn every_pairing_needs(person: [GridPoint], dog: [GridPoint], squared_leash: Int) -> Bool {
-  every pairs: List<GridPair> {
-    if is_pairing(person, dog, pairs) {
-      any pair in pairs { pair.squared_gap >= squared_leash }
+  every hops: Hops {
+    if is_pairing(person, dog, hops.pairs) {
+      any pair in hops.pairs { pair.squared_gap >= squared_leash }
     }
   }
 }

@@ -85,13 +85,13 @@ proof fn no_shortcut(person: [GridPoint], dog: [GridPoint], pairs: [GridPair], k
 proof fn none_is_closer(person: [GridPoint], dog: [GridPoint]) {
   claim every_pairing_needs(person, dog, least(person, dog, person.size - 1, dog.size - 1))
 
-  prove every pairs: List<GridPair> {
-    if is_pairing(person, dog, pairs) {
-      any pair in pairs {
+  prove every hops: Hops {
+    if is_pairing(person, dog, hops.pairs) {
+      any pair in hops.pairs {
         pair.squared_gap >= least(person, dog, person.size - 1, dog.size - 1)
       }
     }
   } by {
-    no_shortcut(person, dog, pairs, pairs.size - 1)
+    no_shortcut(person, dog, hops.pairs, hops.pairs.size - 1)
   }
 }
