@@ -222,12 +222,42 @@ pub fn part_distance(recording: [Point], route: [Point], precision: F64) -> Part
 // Vertex-only mode for a part. Its pairing's `leash()` is the least of any part, up to rounding.
 // It's chosen from the parts that fit that leash, as in `part_within`.
 pub fn vertex_part_distance(recording: [Point], route: [Point]) -> Part fails InputError {
+  claim terminates
+  claim fails == not (is_path(recording) and is_path(route))
+  claim if succeeds {
+    result.is_sound(recording, route) and result.pairing.is_at_vertices()
+  }
+
+  claim if succeeds and recording != route {
+    vertices.is_closest_part_on_grid(Scene(recording, route), result.pairing)
+  }
+
+  claim if succeeds and identical(recording, route) { result.is_in_step_with(route) }
+
   vertex_part_within(recording, route, F64.infinity()) else panic("an endless leash is enough")
 }
 
 // Like `vertex_part_distance`, but returns none if no part fits the leash.
 pub fn vertex_part_within(recording: [Point], route: [Point], leash: F64) -> Part?
     fails InputError {
+  claim terminates
+  claim fails == not (is_path(recording) and is_path(route) and leash >= 0.0)
+  claim if succeeds and result is some(found) {
+    found.is_sound(recording, route)
+      and found.pairing.is_at_vertices()
+      and found.pairing.leash() <= leash + rounding(recording, route)
+      and (recording == route
+        or vertices.is_closest_part_on_grid(Scene(recording, route), found.pairing))
+  }
+
+  claim if succeeds and result is none {
+    vertices.has_no_part_on_grid(Scene(recording, route), leash)
+  }
+
+  claim if succeeds and identical(recording, route) {
+    result is some(found) and found.is_in_step_with(route)
+  }
+
   scene = checked_scene(recording, route)
   check_leash(leash)
   found = try vertices.pair_part_within(recording, route, scene, leash)

@@ -1,6 +1,7 @@
 // Vertex-only mode for float points. They're put on an integer grid that's much finer than a
 // float's own rounding, and paired by the exact search.
 
+import ./grid/fits { no_part_fits }
 import ./grid/parts
 import ./grid/point { GridPoint, exact_gap }
 import ./grid/table { GridPairing }
@@ -37,11 +38,25 @@ pub fn pair_within(person: [Point], dog: [Point], scene: Scene, leash: F64) -> P
 // Returns the best pairing with the closest part of the dog's path, unless no part fits the leash.
 pub fn pair_part_within(person: [Point], dog: [Point], scene: Scene, leash: F64) -> Pairing? {
   proved require scene.has_sizes(person.size, dog.size)
+  claim if result is some(found) {
+    found.is_sound_for_part(person, dog) and found.is_at_vertices()
+  }
+
+  claim if result is some(found) {
+    person == dog or is_closest_part_on_grid(scene, found)
+  } else {
+    has_no_part_on_grid(scene, leash)
+  }
+
+  claim if person == dog and identical(scene.person, scene.dog) {
+    result is some(found) and found.is_sound(person, dog) and found.is_in_step()
+  }
 
   if person == dog { return closest_pairing(person, dog, scene) }
 
   (rows, columns) = (snap(scene.person), snap(scene.dog))
-  fitting = with_padding(scene, try parts.least_leash(rows, columns, squared_steps(scene, leash)))
+  least = try parts.least_leash(rows, columns, squared_steps(scene, leash))
+  fitting = with_padding(scene, least)
   end = nearest(scene, scene.person[person.size - 1], parts.ends(rows, columns, fitting))
   start = nearest(scene, scene.person[0], parts.starts(rows, columns, end, fitting))
   measure(person, dog, parts.pair_with(rows, columns, start, end, fitting).pairing)
@@ -55,6 +70,8 @@ fn with_padding(scene: Scene, squared_leash: i128) -> i128 {
 }
 
 fn nearest(scene: Scene, point: Vector, indexes: [Size]) -> Size {
+  claim indexes.has(result)
+
   indexes[scene.first_nearest(indexes.map(index => (point - scene.dog[index]).length()))]
 }
 
@@ -71,6 +88,23 @@ pub spec fn is_best_on_grid(scene: Scene, pairing: Pairing) -> Bool {
 // With the points on the grid, every pairing needs more than the leash and its padding.
 pub spec fn is_blocked_on_grid(scene: Scene, leash: F64) -> Bool {
   table.every_pairing_needs(snap(scene.person), snap(scene.dog), squared_steps(scene, leash) + 1)
+}
+
+// With the points on the grid, these pairs need no more than every part does, and the padding.
+pub spec fn is_closest_part_on_grid(scene: Scene, pairing: Pairing) -> Bool {
+  (person, dog) = (snap(scene.person), snap(scene.dog))
+  any least: i128 {
+    least >= 0 and no_part_fits(person, dog, least - 1) and every pair in pairing.pairs {
+      person.get(pair.person.vertex) is some(a)
+        and dog.get(pair.dog.vertex) is some(b)
+        and exact_gap(a, b) <= with_padding(scene, least)
+    }
+  }
+}
+
+// With the points on the grid, no part fits the leash and its padding.
+pub spec fn has_no_part_on_grid(scene: Scene, leash: F64) -> Bool {
+  no_part_fits(snap(scene.person), snap(scene.dog), squared_steps(scene, leash))
 }
 
 fn squared_steps(scene: Scene, leash: F64) -> i128 {
