@@ -1,7 +1,7 @@
 // Vertex-only mode for a part of the dog's path.
 
 import ./fits {
-  fits, fits_backward, fits_itself, fits_longer, fits_when_cut, is_way, no_part_fits, runs_forward,
+  fits, fits_backward, fits_itself, fits_when_cut, is_way, no_part_fits, runs_forward,
   some_part_fits,
 }
 import ./point { GridPoint, exact_gap, max_squared_gap, squared_gap }
@@ -134,7 +134,6 @@ pub fn ends(person: [GridPoint], dog: [GridPoint], squared_leash: i128) -> List<
     }
   } by {
     runs_forward(person, dog, start, cell.column, cell.cost)
-    fits_longer(person, dog, start, cell.column, cell.cost, squared_leash)
   }
 
   row.cells.map(cell => cell.column)
@@ -165,7 +164,6 @@ pub fn starts(person: [GridPoint], dog: [GridPoint], end: Size, squared_leash: i
     cell.column >= from and fits(person, dog, dog.size - 1 - cell.column, end, squared_leash)
   } by {
     runs_forward(back_person, back_dog, from, cell.column, cell.cost)
-    fits_longer(back_person, back_dog, from, cell.column, cell.cost, squared_leash)
     fits_backward(back_person, back_dog, person, dog, from, cell.column, squared_leash)
   }
 

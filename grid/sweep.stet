@@ -60,9 +60,9 @@ pub fn Table.last_row(self, squared_leash: i128) -> Row {
     Cell { column: @first + k, cost: squared_gap(@person[0], @dog[@first + k]) }
   })
 
-  prove every j in @first..@last + 1 { starts[j - @first].column == j }
   var row = Row { cells: starts, barrier: max_squared_gap }
   for index in 0..@person.size {
+    // `row` has the true costs of the row before `index`.
     invariant @has_row(index - 1, row.cells, squared_leash, @dog.size)
     invariant index == 0 or every cell in row.cells { cell.cost <= squared_leash }
 
@@ -90,13 +90,11 @@ fn Table.row_at(self, index: Size, above: Row, squared_leash: i128) -> Row {
     invariant every k in 0..ahead { above.cells[k].column < column }
     invariant every k in ahead..above.cells.size { above.cells[k].column >= column }
     invariant @has_row(index, row.cells, squared_leash, column)
-    invariant every cell in row.cells { cell.cost <= squared_leash }
     invariant min(from_left, cap)
       == min(min(@least(index, column - 1), @least(index - 1, column - 1)), cap)
 
     // Up to the next cell above, only a hop from the left can lead into this row.
     spec next_entry = above.cells.get(ahead)?.column else @dog.size
-    prove every j in column..next_entry { @least(index - 1, j) >= cap }
     proof if from_left == out_of_reach { no_way_in(self, index, column, next_entry, cap) }
     if from_left == out_of_reach { column = above.cells.get(ahead)?.column else break }
 
@@ -106,9 +104,7 @@ fn Table.row_at(self, index: Size, above: Row, squared_leash: i128) -> Row {
       ahead += 1
     }
 
-    prove min(from_above, cap) == min(@least(index - 1, column), cap)
     cost = max(min(from_left, from_above), squared_gap(person_at, @dog[column]))
-    prove min(cost, cap) == min(@least(index, column), cap)
     if cost <= squared_leash {
       row.cells.push(Cell { column, cost })
       from_left = min(cost, from_above)

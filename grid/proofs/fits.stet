@@ -54,32 +54,6 @@ pub proof fn runs_forward(
 ) {
   require fits(person, dog, start, end, squared_leash)
   claim 0 <= start <= end < dog.size and squared_leash >= 0
-
-  prove every hops: Hops {
-    if is_way(person, dog, hops.pairs, start, person.size - 1, end, squared_leash) {
-      0 <= start <= end < dog.size and squared_leash >= 0
-    }
-  } by {
-    keeps_order(hops.pairs, 0, hops.pairs.size - 1)
-  }
-}
-
-pub proof fn fits_longer(
-  person: [GridPoint],
-  dog: [GridPoint],
-  start: Int,
-  end: Int,
-  short: Int,
-  long: Int,
-) {
-  require fits(person, dog, start, end, short), short <= long
-  claim fits(person, dog, start, end, long)
-
-  prove every hops: Hops {
-    if is_way(person, dog, hops.pairs, start, person.size - 1, end, short) {
-      is_way(person, dog, hops.pairs, start, person.size - 1, end, long)
-    }
-  }
 }
 
 // A part that fits also fits when both paths are walked backward.
@@ -145,7 +119,6 @@ pub proof fn fits_when_cut(
   } by {
     prove every k in 0..hops.pairs.size { start <= hops.pairs[k].dog <= end } by {
       keeps_order(hops.pairs, 0, k)
-      keeps_order(hops.pairs, k, hops.pairs.size - 1)
     }
 
     spec cut = Hops {
@@ -153,7 +126,6 @@ pub proof fn fits_when_cut(
     }
 
     prove table.is_pairing(person, dog[start..end + 1], cut.pairs)
-    prove every pair in cut.pairs { pair.squared_gap <= squared_leash }
   }
 }
 
@@ -162,8 +134,6 @@ pub proof fn some_part_fits(person: [GridPoint], dog: [GridPoint], i: Size) {
   require i < person.size, dog.size > 0
   decreases i
   claim reaches(person, dog, 0, i, 0, max_squared_gap)
-
-  prove squared_gap(person[i], dog[0]) <= max_squared_gap
 
   if i == 0 {
     sets_out(person, dog, 0, max_squared_gap)

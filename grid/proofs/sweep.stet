@@ -80,9 +80,10 @@ proof fn is_reached(table: Table, i: Size, j: Size, leash: Int) {
   spec dog = table.dog
   spec from_i = if table.least(i, j - 1) <= leash { i } else { i - 1 }
   spec from_j = if from_i < i and table.least(i - 1, j) <= leash { j } else { j - 1 }
-  prove table.least(from_i, from_j) <= leash
   if from_i == -1 {
     sets_out(person, dog, from_j, leash)
+
+    // A diagonal step out of row -1 stands for a hop of the dog's alone.
     if from_j < j { hops_on(person, dog, from_j, 0, from_j, 0, j, leash) }
   } else {
     is_reached(table, from_i, from_j, leash)
