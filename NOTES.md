@@ -28,7 +28,7 @@ There are none. The earlier ones are under "Decided by the owner".
 - The candidates are the parts that fit the given leash, for a verdict along segments, and otherwise those that fit the returned pairing's leash. The end is the one nearest to the recording's last point, and the earliest on a tie. Of the candidates with that end, the start is the one nearest to the recording's first point, and the latest on a tie.
 - With floats, fitting and nearness are judged up to rounding. Two distances that differ only by how floats round are a tie, so laps of the same points tie, and so do the way out and the way back.
 - A recording that equals the route gets the whole route, whatever the rule for ends and starts would choose.
-- A recording that follows a long route is matched in seconds, wherever on the route it lies.
+- A recording that follows a long route is matched in seconds, wherever on the route it lies. A route with hundreds of laps is one of the slow shapes.
 
 ### Decided by the owner
 - Points have three dimensions: x, y and a z that defaults to 0. Distances are Euclidean.

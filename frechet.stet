@@ -1,4 +1,5 @@
-// Measures how closely two paths follow each other.
+// Measures how closely two paths follow each other, or finds the part of a route that a recording
+// follows.
 //
 // Picture a person on one path and a dog on the other, and neither may back up. The shortest leash
 // that works is the Fréchet distance.
