@@ -1,7 +1,8 @@
 # Notes
 
 ## Open questions about the spec
-There are none. The earlier ones are under "Decided by the owner".
+1. What should a margin do if the wider part doesn't fit the leash? The ticket moves every start and end that's within the margin, but rule 2 says that the pairing respects the leash. On the route (0,0), (100,0), the recording (8,29), (100,0) fits a leash of 30 from 8 along, but it's 30.08 from the route's first point. Rule 2 is kept, so that start stays, even with a margin of 10.
+2. Is it all right that a program which matches every case of `InputError`, with no `else`, needs an arm for `bad_margin`? The ticket asks both for that error and for no change to today's programs. A second type of error would break more of them, so the only way to spare them all is a separate call for margins.
 
 ## Rules that must always hold
 1. A pairing starts at both beginnings, finishes at both ends, skips no point and never moves backward on either path. When a recording is matched to a part of a route, the dog's beginning and end are the part's.
@@ -11,6 +12,8 @@ There are none. The earlier ones are under "Decided by the owner".
 5. In vertex-only mode, integer points give the exact squared distance: the pairing achieves it, and no pairing does better. For a part, no pairing with any part does better, and the choice of part is exact too.
 6. The leash is nowhere tauter than at the spot that I'm shown.
 7. The part that I'm told is the part that's paired: the pairing covers all of it and all of my recording.
+8. With no margin, or a margin of 0, nothing moves. A margin never changes whether my leash is accepted.
+9. A margin only widens the part, and only to the route's own first or last point.
 
 ## Other rules that a user would notice
 - A path may be a single point, and may repeat points.
@@ -26,9 +29,17 @@ There are none. The earlier ones are under "Decided by the owner".
 - A part runs forward, and never wraps around. It may be a single place or the whole route. Its start and end may be in mid-segment, except in the vertex-only modes.
 - Positions count in the whole route's points. With floats, the start and end are also given as lengths along the route, which are infinite if they're too large for a float.
 - The candidates are the parts that fit the given leash, for a verdict along segments, and otherwise those that fit the returned pairing's leash. The end is the one nearest to the recording's last point, and the earliest on a tie. Of the candidates with that end, the start is the one nearest to the recording's first point, and the latest on a tie.
-- With floats, fitting and nearness are judged up to rounding. Two distances that differ only by how floats round are a tie, so laps of the same points tie, and so do the way out and the way back.
+- With floats, fitting and nearness are judged up to rounding.
 - A recording that equals the route gets the whole route, whatever the rule for ends and starts would choose.
-- A recording that follows a long route is matched in seconds, wherever on the route it lies. A route with hundreds of laps is one of the slow shapes.
+- A recording that follows a long route is matched in seconds, wherever on the route it lies.
+
+### A margin
+- Only the verdict for a part along segments takes one. It's a length along the route, is 0 if it's left out, and may be infinite. One that's negative or NaN fails as a bad margin, after every other check.
+- The part is chosen first. Then a start that's at most the margin from the route's first point moves back to it, and an end that's at most the margin from the last point moves on to it. It's then at that point's index with fraction 0, even where points repeat.
+- That's measured along the route, and never around the join of a loop. A length that's over the margin by less than the rounding counts as within it, unless the margin is 0.
+- A start or end stays only if no pairing with the wider part fits the leash, up to rounding. If either could move but not both, the start moves.
+- Where the leash allows it, the person waits at the recording's first or last point while the dog walks what was added, and the other pairs stay as they were.
+- A margin of a few points' length adds no time that a user would notice.
 
 ### Decided by the owner
 - Points have three dimensions: x, y and a z that defaults to 0. Distances are Euclidean.
@@ -38,3 +49,6 @@ There are none. The earlier ones are under "Decided by the owner".
 - The pairing from a verdict along segments only fits the leash, so its tautest spot needn't be the real bottleneck.
 - Rounding covers a pair's `gap`, and not a position's `point`, which is rounded like any float of its size.
 - A call has no time limit. README.md names the slow shapes.
+- A part of a route with hundreds of laps may be slow.
+- Near ties count as ties. Two distances that differ only by how floats round are a tie, so laps of the same points tie, and so do the way out and the way back.
+- A leash that's as wide as a loop of the route may get a much shorter part.
