@@ -16,6 +16,7 @@ import ./route_part { part_of }
 import ./space/map
 import ./space/scene { Scene }
 import ./vertices
+import ./widening { widened }
 
 // Beyond this, the distance between two points might not fit in an F64.
 pub const max_coordinate = 1e307
@@ -46,6 +47,7 @@ pub type InputError =
   | bad_point(Walker, Size)  // This holds the point's index.
   | bad_leash
   | bad_precision(F64)  // This holds the finest precision that these paths allow.
+  | bad_margin
 
 InputError is Shown {
   fn text(self) -> Text {
@@ -55,6 +57,7 @@ InputError is Shown {
         "point {index} of the {walker.name}'s path needs coordinates within ±{max_coordinate}"
       :bad_leash => "the leash has to be a number that's 0 or more"
       :bad_precision(finest) => "for these paths, the precision has to be {finest} or more"
+      :bad_margin => "the margin has to be a number that's 0 or more"
     }
   }
 }
@@ -172,9 +175,13 @@ pub fn grid_within(person: [GridPoint], dog: [GridPoint], squared_leash: i128) -
 // part fits the leash. Of the parts that fit, the end is the nearest to the recording's last point,
 // and the earliest on a tie. Then the start is the nearest to its first point, and the latest on a
 // tie. But a recording that equals the route gets all of it.
-pub fn part_within(recording: [Point], route: [Point], leash: F64) -> Part? fails InputError {
+//
+// Then a start or end that's at most `margin` along the route from its first or last point moves
+// to that point, so long as the wider part fits the leash. A margin of 0 moves nothing.
+pub fn part_within(recording: [Point], route: [Point], leash: F64, margin: F64 = 0.0) -> Part?
+    fails InputError {
   claim terminates
-  claim fails == not (is_path(recording) and is_path(route) and leash >= 0.0)
+  claim fails == not (is_path(recording) and is_path(route) and leash >= 0.0 and margin >= 0.0)
   claim if succeeds and result is some(found) {
     found.is_sound(recording, route) and found.pairing.leash() <= leash + rounding(recording, route)
   }
@@ -189,7 +196,9 @@ pub fn part_within(recording: [Point], route: [Point], leash: F64) -> Part? fail
 
   scene = checked_scene(recording, route).for_any_part()
   check_leash(leash)
-  found = try continuous.pair_part_within(recording, route, scene, leash)
+  check_margin(margin)
+  chosen = try continuous.pair_part_within(recording, route, scene, leash)
+  found = widened(recording, route, scene, leash, margin, chosen)
   part_of(route, respecting(found, leash + scene.rounding()))
 }
 
@@ -354,6 +363,10 @@ fn is_out_of_range(point: Point) -> Bool {
 
 fn check_leash(leash: F64) fails InputError {
   if leash.is_nan() or leash < 0.0 { fail :bad_leash }
+}
+
+fn check_margin(margin: F64) fails InputError {
+  if margin.is_nan() or margin < 0.0 { fail :bad_margin }
 }
 
 fn check_precision(scene: Scene, precision: F64) fails InputError {

@@ -22,6 +22,10 @@ pub data Pairing { pairs: List<Pair>, tautest: Pair }
 // The length of leash that this pairing needs.
 pub fn Pairing.leash(self) -> F64 { @tautest.gap }
 
+// Where the dog starts and finishes.
+pub fn dog_start(pairing: Pairing) -> Position { pairing.pairs[0].dog }
+pub fn dog_end(pairing: Pairing) -> Position { pairing.pairs[pairing.pairs.size - 1].dog }
+
 // The pairing leads from both beginnings to both ends, its points and gaps are those of the paths,
 // and the leash is nowhere tauter than at `tautest`.
 pub spec fn Pairing.is_sound(self, person: [Point], dog: [Point]) -> Bool {
