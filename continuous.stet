@@ -1,8 +1,8 @@
 // The continuous mode, in which the two may be anywhere along their segments.
 
 import ./pairing {
-  Fraction, Pair, Pairing, Point, Position, are_measured, at_vertex, goes_forward, on_segment,
-  pair_of, pairing_of,
+  Fraction, Pair, Pairing, Point, Position, are_measured, at_vertex, dog_end, dog_start,
+  goes_forward, on_segment, pair_of, pairing_of,
 }
 import ./space/choice
 import ./space/map { is_blocked }
@@ -45,6 +45,37 @@ pub fn pair_part_within(person: [Point], dog: [Point], scene: Scene, leash: F64)
   if person == dog { return in_step(person, dog) }
 
   walk_part(person, dog, scene, leash, try reach.explore(scene, leash))
+}
+
+// Like `pair_within`, for the one part of the dog's path that leads from `start` to `end`.
+pub fn pair_between(
+  person: [Point],
+  dog: [Point],
+  scene: Scene,
+  leash: F64,
+  start: Position,
+  end: Position,
+) -> Pairing? {
+  proved require scene.has_sizes(person.size, dog.size), start.lies_on(dog), end.lies_on(dog)
+  claim if result is some(found) {
+    found.is_sound_for_part(person, dog)
+      and identical(dog_start(found), start)
+      and identical(dog_end(found), end)
+  }
+
+  // The start or the end may have been chosen at the very limit of a leash that was padded twice.
+  // The search pads it a third time, so that rounding can't lose them.
+  padded = leash + 2.0 * scene.padding()
+  first = pair_of(person, dog, at_vertex(person, 0), start)
+  last = pair_of(person, dog, at_vertex(person, person.size - 1), end)
+  if max(first.gap, last.gap) > padded + scene.padding() { return none }
+
+  (from, to) = (place_of(dog, start), place_of(dog, end))
+  reached = try reach.explore_from(scene, padded, from)
+  earliest = try reached.last.low_on(to.segment)
+  if earliest > to.fraction { return none }
+
+  walk(person, dog, scene, from, to, route.trace(scene, reached, to))
 }
 
 // The precision has to be no finer than the scene's rounding.
@@ -266,6 +297,15 @@ fn places(pair: Pair) -> (Size, Fraction, Size, Fraction) {
 
 fn position_of(path: [Point], place: Place) -> Position {
   on_segment(path, place.segment, place.fraction)
+}
+
+// No segment starts at a path's last point, so that's given as the end of the one before.
+fn place_of(path: [Point], position: Position) -> Place {
+  if position.vertex == path.size - 1 and path.size > 1 {
+    return Place { segment: position.vertex - 1, fraction: 1.0 }
+  }
+
+  Place { segment: position.vertex, fraction: position.fraction }
 }
 
 spec fn latest(pairs: [Pair]) -> Pair {

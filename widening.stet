@@ -1,5 +1,10 @@
 // Widens a part to the first or last point of its route, if that's within a margin.
+//
+// Usually the person can just wait while the dog walks what's added. If that would break the leash,
+// the wider part may still fit with another pairing, so that's searched for. If there's none, the
+// start or end stays, since an accepted leash has to be respected.
 
+import ./continuous { pair_between }
 import ./pairing {
   Length, Pair, Pairing, Point, at_vertex, dog_end, dog_start, pair_of, pairing_of,
 }
@@ -18,6 +23,7 @@ pub fn widened(
   // Even a start that has only repeats of the first point before it stays.
   if margin == 0.0 { return chosen }
 
+  // If the part fits with both ends moved, it fits with either, so they can move one at a time.
   var found = chosen
   if is_within(scene, along(route, dog_start(found)), margin) {
     found = from_first_point(recording, route, scene, leash, found)
@@ -48,7 +54,7 @@ fn from_first_point(
   added = waiting_at(recording, route, 0, from: 0, to: skipped)
   if fit(scene, added, leash) { return pairing_of(added + found.pairs) }
 
-  found
+  pair_between(recording, route, scene, leash, at_vertex(route, 0), dog_end(found)) else found
 }
 
 // Moves the end on to the route's last point, if the leash allows it.
@@ -63,7 +69,8 @@ fn to_last_point(
   added = waiting_at(recording, route, recording.size - 1, from: end.vertex + 1, to: route.size)
   if fit(scene, added, leash) { return pairing_of(found.pairs + added) }
 
-  found
+  last = at_vertex(route, route.size - 1)
+  pair_between(recording, route, scene, leash, dog_start(found), last) else found
 }
 
 // The person waits at a vertex while the dog passes those in `from..to`.

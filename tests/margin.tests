@@ -1,7 +1,11 @@
 import frechet { Part, Point }
 import random
-import ./helpers { along_x, awkward_paths, expect_sound_part, path, place, slanted_paths }
-import ./part_leash { lies_along }
+import ./helpers {
+  along_x, awkward_paths, expect_sound_part, lattice_path, path, place, plain_gap, slanted_paths,
+  threshold,
+}
+import ./model { leash_works }
+import ./part_leash { cut, lies_along }
 
 // Also checks what has to hold for any margin, against the answer without one.
 fn verdict(recording: [Point], route: [Point], leash: F64, margin: F64) -> Part? {
@@ -118,6 +122,31 @@ test "it moves if the leash is just long enough" {
   expect lies_along(part_for(round_the_bend, bend, leash: 9.999), 0.0, 192.0)
 }
 
+test "it moves if the person has to walk along, and can't just wait" {
+  // The route sets out with a spur of 40, and the recording only follows half of it.
+  route = path([(0.0, 0.0), (0.0, 40.0), (0.0, 0.0), (100.0, 0.0)])
+  recording = path([(1.0, 0.0), (1.0, 20.0), (1.0, 0.0), (50.0, 0.0)])
+  expect lies_along(part_for(recording, route, margin: 0.0), 81.0, 130.0)
+  expect lies_along(part_for(recording, route, margin: 81.0), 0.0, 130.0)
+  expect lies_along(part_for(recording.reversed(), route.reversed(), margin: 81.0), 50.0, 180.0)
+}
+
+test "it stays if a spur on the way is out of reach, though the route's own point isn't" {
+  route = path([(0.0, 0.0), (0.0, 40.0), (0.0, 0.0), (100.0, 0.0)])
+  recording = along_x([1.0, 50.0])
+  expect lies_along(part_for(recording, route, margin: 81.0), 81.0, 130.0)
+  expect lies_along(part_for(recording.reversed(), route.reversed(), margin: 81.0), 50.0, 99.0)
+}
+
+test "if the start or the end could move but not both, the start does" {
+  // The route has a spur to the north and then one to the south. The recording leans south first.
+  route = path([(0.0, 1.0), (0.0, 40.0), (0.0, 0.0), (0.0, -40.0), (0.0, -1.0)])
+  recording = path([(0.0, 0.0), (0.0, -14.0), (0.0, 14.0), (0.0, 0.0)])
+  expect lies_along(part_for(recording, route, margin: 0.0), 79.0, 79.0)
+  expect leash_works(recording, route[..3], 30.0) and leash_works(recording, route[2..], 30.0)
+  expect lies_along(part_for(recording, route, margin: 100.0), 0.0, 79.0)
+}
+
 test "a margin that isn't a length is refused, after everything else" {
   margin = each(-1.0, -F64.infinity(), F64.nan())
   expect frechet.part_within(round_the_bend, bend, each(30.0, 0.0), margin) fails :bad_margin
@@ -129,14 +158,13 @@ test "a margin that isn't a length is refused, after everything else" {
 
 expect "{frechet.InputError.bad_margin}" == "the margin has to be a number that's 0 or more"
 
+fn any_scale_or_slant(edit rng: random.Rng) -> (List<Point>, List<Point>) {
+  if rng.chance(0.5) { slanted_paths(edit rng, 6) } else { awkward_paths(edit rng, 6) }
+}
+
 test "any margin only widens the part, and respects the leash, at any scale and slant" (seed: u32) {
   var rng = random.new(seed)
-  (recording, route) = if rng.chance(0.5) {
-    slanted_paths(edit rng, 6)
-  } else {
-    awkward_paths(edit rng, 6)
-  }
-
+  (recording, route) = any_scale_or_slant(edit rng)
   rounding = frechet.rounding(recording, route)
   least = frechet.part_distance(recording, route, rounding).part.pairing.leash()
   whole = frechet.distance(recording, route, rounding).pairing.leash()
@@ -144,5 +172,53 @@ test "any margin only widens the part, and respects the leash, at any scale and 
     for margin in [0.0, whole * rng.float(), F64.infinity()] {
       _ = verdict(recording, route, leash, margin)
     }
+  }
+}
+
+fn length_of(points: [Point]) -> F64 {
+  List.filled_by(points.size - 1, k => plain_gap(points[k], points[k + 1])).sum()
+}
+
+test "a start or end moves just if it's within the margin and the exact model lets it" (seed: u32) {
+  var rng = random.new(seed)
+  (recording, route) = (lattice_path(edit rng, 5), lattice_path(edit rng, 7))
+  first = (0, 0.0)
+  last = (route.size - 1, 0.0)
+
+  // These leashes and margins are often exactly as long as they need to be.
+  for quarters in [0, 4, 8, 9, 16, 25, 36, 64] {
+    (leash, margin) = (F64(quarters).sqrt() / 2.0, [0.5, 1.0, 3.0, 8.0, 99.0][rng.below(5)])
+    chosen = frechet.part_within(recording, route, leash) else continue
+    (start, end) = places(part_for(recording, route, margin, leash))
+
+    is_start_near = length_of(cut(route, first, place(chosen.start))) <= margin + 1e-13
+    if start != place(chosen.start) { expect is_start_near }
+    if start != first and is_start_near {
+      expect not leash_works(recording, cut(route, first, place(chosen.end)), leash)
+    }
+
+    is_end_near = length_of(cut(route, place(chosen.end), last)) <= margin + 1e-13
+    if end != place(chosen.end) { expect is_end_near }
+    if end != last and is_end_near {
+      expect not leash_works(recording, cut(route, start, last), leash)
+    }
+  }
+}
+
+test "an endless margin gets the whole route on the shortest float that it fits" (seed: u32) {
+  var rng = random.new(seed)
+  (recording, route) = any_scale_or_slant(edit rng)
+  rounding = frechet.rounding(recording, route)
+  ceiling = frechet.vertex_distance(recording, route).leash() + rounding
+  (short, enough) = threshold(0.0, ceiling, leash => leash_works(recording, route, leash))
+  expect is_whole(part_for(recording, route, F64.infinity(), enough), route)
+  if short >= rounding
+      and verdict(recording, route, short - rounding, F64.infinity()) is some(found) {
+    expect not is_whole(found, route)
+  }
+
+  // These may get either answer. They're where the searches could disagree.
+  for step in 1..36 {
+    _ = verdict(recording, route, max(short - F64(step) * rounding / 64.0, 0.0), F64.infinity())
   }
 }

@@ -32,7 +32,7 @@ fn point_at(route: [Point], place: (Int, F64)) -> Point {
   }
 }
 
-fn cut(route: [Point], start: (Int, F64), end: (Int, F64)) -> List<Point> {
+pub fn cut(route: [Point], start: (Int, F64), end: (Int, F64)) -> List<Point> {
   [point_at(route, start)] + route[start.0 + 1..end.0 + 1] + [point_at(route, end)]
 }
 
