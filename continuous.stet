@@ -59,8 +59,8 @@ pub fn pair_between(
   proved require scene.has_sizes(person.size, dog.size), start.lies_on(dog), end.lies_on(dog)
   claim if result is some(found) {
     found.is_sound_for_part(person, dog)
-      and identical(dog_start(found), start)
-      and identical(dog_end(found), end)
+      and dog_start(found).is_same(start)
+      and dog_end(found).is_same(end)
   }
 
   // The start or the end may have been chosen at the very limit of a leash that was padded twice.

@@ -202,6 +202,25 @@ pub fn part_within(recording: [Point], route: [Point], leash: F64, margin: F64 =
   part_of(route, respecting(found, leash + scene.rounding()))
 }
 
+// A margin never changes the verdict. It only widens the part, to ends of the route that it
+// reaches.
+pub proof fn margin_only_widens(recording: [Point], route: [Point], leash: F64, margin: F64) {
+  claim if part_within(recording, route, leash) returns plain
+      and part_within(recording, route, leash, margin) returns wider {
+    match (plain, wider) {
+      (none, none) => true
+      (some(chosen), some(found)) => widening.is_widened(
+        route,
+        Scene(recording, route).for_any_part(),
+        margin,
+        chosen.pairing,
+        found.pairing,
+      )
+      else => false
+    }
+  }
+}
+
 // Like `distance`, but for the least distance between the recording and any part of the route. The
 // part is chosen as in `part_within`, from those that fit its pairing's leash.
 pub fn part_distance(recording: [Point], route: [Point], precision: F64) -> PartBounds
