@@ -1,5 +1,5 @@
-// Matches recordings of 30,000 points to routes of 100,000. Each answer is known, and has to come
-// within the 10 seconds that the ticket allows. They all take well under one.
+// Matches recordings of 30,000 points or more to routes of 100,000. Each answer is known, and has
+// to come within the 10 seconds that the ticket allows. They all take well under one.
 import frechet { GridPoint, Part, Point }
 
 const size = 100_000
@@ -50,6 +50,34 @@ fn follow(name: Str, route: [Point], start: Size) {
   })
 }
 
+// The recording misses two points at each end of the route, and a margin makes up for them.
+fn reach_ends(route: [Point]) {
+  (first, last) = (route[0], route[size - 1])
+  recording = route[2..size - 2].map(point => Point { ..point, z: 3.0 })
+  confirm("short margin", () => {
+    is_between(frechet.part_within(recording, route, 30.0, margin: 5.0), route, 2, size - 3)
+  })
+
+  confirm(
+    "margin",
+    () => is_whole(frechet.part_within(recording, route, 30.0, margin: 15.0), route),
+  )
+
+  // With a spur at each end the person can't wait, so the wider part has to be searched for.
+  spurred = spur(first, 40.0) + route + spur(last, 40.0)
+  halfway = spur(first, 20.0) + recording + spur(last, 20.0)
+  confirm(
+    "spurs",
+    () => is_whole(frechet.part_within(halfway, spurred, 30.0, margin: 90.0), spurred),
+  )
+}
+
+fn spur(from: Point, height: F64) -> List<Point> { [from, Point { ..from, z: height }, from] }
+
+fn is_whole(found: Part?, route: [Point]) -> Bool {
+  found is some(part) and part.start_along == 0.0 and part.end.vertex == route.size - 1
+}
+
 fn in_millimeters(path: [Point]) -> List<GridPoint> {
   path.map(point => GridPoint { x: whole(point.x), y: whole(point.y), z: whole(point.z) })
 }
@@ -59,6 +87,7 @@ fn whole(meters: F64) -> Int { (meters * 1000.0).round().to_int() else panic("it
 fn main() {
   road = List.filled_by(size, k => Point { x: 5.0 * F64(k), y: 200.0 * (F64(k) / 100.0).sin() })
   for start in [0, 30_000, 70_000] { follow("from {start}", road, start) }
+  reach_ends(road)
 
   // Here two places that are far apart along the route stay in range of the recording.
   half = road[..size / 2]
