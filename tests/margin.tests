@@ -184,6 +184,7 @@ test "a start or end moves just if it's within the margin and the exact model le
   (recording, route) = (lattice_path(edit rng, 5), lattice_path(edit rng, 7))
   first = (0, 0.0)
   last = (route.size - 1, 0.0)
+  rounding = frechet.rounding(recording, route)
 
   // These leashes and margins are often exactly as long as they need to be.
   for quarters in [0, 4, 8, 9, 16, 25, 36, 64] {
@@ -191,13 +192,13 @@ test "a start or end moves just if it's within the margin and the exact model le
     chosen = frechet.part_within(recording, route, leash) else continue
     (start, end) = places(part_for(recording, route, margin, leash))
 
-    is_start_near = length_of(cut(route, first, place(chosen.start))) <= margin + 1e-13
+    is_start_near = length_of(cut(route, first, place(chosen.start))) <= margin + rounding
     if start != place(chosen.start) { expect is_start_near }
     if start != first and is_start_near {
       expect not leash_works(recording, cut(route, first, place(chosen.end)), leash)
     }
 
-    is_end_near = length_of(cut(route, place(chosen.end), last)) <= margin + 1e-13
+    is_end_near = length_of(cut(route, place(chosen.end), last)) <= margin + rounding
     if end != place(chosen.end) { expect is_end_near }
     if end != last and is_end_near {
       expect not leash_works(recording, cut(route, start, last), leash)
