@@ -33,3 +33,40 @@ The first two follow the rules as they're written, but README's `did_whole_route
 2. **A route that ends with a short spur, out and back.** The route is (0,0), (100,0), (100,15), (100,0), and the recording is the same with (50,0) added, so their distance is 0. The part ends at 100 of 130 along, since the earliest end wins a tie. Is that wanted?
 3. **A start that's within the margin may stay** (open question 1 in NOTES.md). I confirmed its example: the part starts at 8 along, and nothing in the answer says that the leash held it back.
 4. **More slow shapes than README.md names.** `distance` takes about 20 s, either way round, between a mowing pattern of 100,000 points (rows 2.5 km long and 10 m apart) and a recording of 30,000 of them. A first fix that's 20 km off takes `vertex_distance` 13 s on a 500 km road, and I stopped `vertex_part_distance` at 15 s. Are these acceptable?
+
+## 2027-01-07, second review, at f1e7951
+I found one bug: the tautest spot can be in the wrong place. I saw no wrong distance or verdict, and no panic.
+
+### Tried
+All of it was from a program that imports the package, and looks where the review above didn't.
+- The four integer calls, on 6,000 pairs of paths against a separate exact model: distances, the choice of part, and verdicts at the limit and one below it. They had many ties, laps and coordinates of ±10^18.
+- Where the tautest spot is, with one planted bottleneck, on eight kinds of route, dense and sparse, at precisions from 0.001 to 5.
+- About 8,400 pairs of up to 600 points, at the finest precision and with leashes at the limit. I checked the gaps, that swapping the paths keeps the distance, and that a margin keeps the verdict and only widens the part.
+- 15 shapes of up to 100,000 points, timed on 19 float calls each, with leashes, margins and precisions up to infinite. They included a stop in just one path, turning back, and running past either end of the route.
+
+### Bug: on a noisy walk, the tautest spot is often nowhere near the bottleneck
+**Input.** The route is a straight 10 km with a point every meter. The recording follows it with 3 m of noise, except for one point that's 100 m off.
+
+```stet
+route = List.filled_by(10_000, k => Point { x: F64(k), y: 0.0 })
+var rng = random.new(1)
+var recording = route.map(p => Point { x: p.x + 3.0 * rng.normal(), y: 3.0 * rng.normal() })
+recording[9000] = Point { x: 9000.0, y: 100.0 }
+spot = frechet.distance(recording, route, 0.01).pairing.tautest
+```
+
+**Right answer.** The spot is at the recording's point 9000. Without that point's detour the distance is 10.72, so nowhere else needs a leash anywhere near 100. README.md says "To find the real bottleneck, use `distance` or `part_distance`", and NOTES.md excuses only the verdicts from that. `vertex_distance` does give point 9000.
+
+**What it did.** The bounds are right, but the spot is at point 5603, which is 3.4 km from the bottleneck and 5 m from the route. The person is at (5609.9, 5.0), and the dog is 100 m behind at (5510, 0). Nothing in the answer warns of this, and swapping the paths gives the same spot. Of the seeds 1 to 100, this many got a wrong spot:
+
+| Precision | 1 | 0.1 | 0.01 | 0.001 |
+|-|-|-|-|-|
+| `distance` | 90 | 54 | 22 | 2 |
+| `part_distance` | 81 | 56 | 20 | 2 |
+
+The rest of the pairing is off too, even at a precision of 0.000001, where this seed's spot is right. 4,625 of its 19,922 pairs have a gap over 50 m, against one pair from `vertex_distance`. NOTES.md says that away from its tautest spot a pairing is kept slack.
+
+It takes points that are close together for their noise, as when a walk is logged every second. On winding roads of 10,000 points, at a precision of 1, the spot was wrong on 91 of 100 with a point every meter, 68 with one every 1.4 m, 3 with one every 2 m, and none with one every 5 m. On 100,000 points a meter apart, it was wrong on 3 of 10 even at 0.001. I didn't see it with 1 m of noise, which the benchmark has, or with the same noise on both paths.
+
+### For the owner to decide
+1. **A stop with no jitter is slow in the vertex-only modes, even for a path against itself.** Take a road of 199 points, and repeat one of them 50,000 more times, as a parked tracker may. Against itself, `grid_distance` takes 60 s and 400 MB, and `vertex_distance` 54 s. `distance` takes 6 ms, or 0.14 s against a copy that's moved by 1 m. README.md names a long stop as slow, but speaks only of jitter and `distance`. Is this acceptable?
