@@ -54,6 +54,12 @@ pub fn Row.low_on(self, segment: Size) -> F64? {
   @stretches.get(@stretches.partition_point(stretch => stretch.last < segment))?.low_on(segment)
 }
 
+// Returns the first of the dog's segments that can be reached, from this one on.
+pub fn Row.first_from(self, segment: Size) -> Size? {
+  stretch = try @stretches.get(@stretches.partition_point(stretch => stretch.last < segment))
+  max(stretch.first, segment)
+}
+
 fn Row.add(edit self, stretch: Stretch) {
   claim @vertex == old @vertex
   claim if (old self).has_room_for(stretch) { @is_extended(old self, stretch) }

@@ -50,6 +50,7 @@ fn step_back(scene: Scene, squared_leash: F64, row: Row, from: Crossing) -> Cros
   claim result.segment <= from.segment
 
   walked = segment_at(scene.person, row.vertex)
+  goal = row.first_from(0) else panic("every row was reached")
   var found: Crossing? = none, person_limit = 1.0
   for column in reverse 0..from.segment + 1 {
     run = segment_at(scene.dog, column)
@@ -62,6 +63,9 @@ fn step_back(scene: Scene, squared_leash: F64, row: Row, from: Crossing) -> Cros
       lead = dog_lead(scene, row.vertex, column)
       if lead > 0.0 or (lead == 0.0 and column < from.segment) { break }
     }
+
+    // A long leash may span all the rest of the dog's path, in row after row.
+    if column <= goal { break }
 
     span = walked.span_near(run.start, squared_leash) else break
     if span.low > person_limit { break }
