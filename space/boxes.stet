@@ -38,16 +38,19 @@ fn around(parts: [Bounding]) -> Bounding {
 // Returns how many segments from `first` on are known to be within the leash of all of `other`.
 // It may return fewer than there are, or 0.
 pub fn Boxes.count_near(self, first: Size, other: Segment, squared_leash: F64) -> Size {
-  var count = 0, index = first
-  for level in @levels {
-    if index % fan != 0 { break }
-    index /= fan
-    box = level.get(index) else break
-    if max(box.furthest(other.start), box.furthest(other.end)) > squared_leash { break }
-    count = max(count, 1) * fan
+  // This climbs to the largest box that starts at `first`, and comes down until one is in range.
+  var depth = 0, index = first, count = 1
+  while depth < @levels.size and index % fan == 0 and index / fan < @levels[depth].size {
+    (depth, index, count) = (depth + 1, index / fan, count * fan)
   }
 
-  count
+  for level in reverse 0..depth {
+    box = @levels[level][index]
+    if max(box.furthest(other.start), box.furthest(other.end)) <= squared_leash { return count }
+    (index, count) = (index * fan, count / fan)
+  }
+
+  0
 }
 
 // Returns the squared distance to the furthest corner. Even with rounding, that's no less than what
