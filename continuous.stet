@@ -8,8 +8,8 @@ import ./space/choice
 import ./space/map { is_blocked }
 import ./space/reach { Reach }
 import ./space/route
-import ./space/scene { Scene }
-import ./space/segment { Place, beginning, end_of, segment_at, segment_count }
+import ./space/scene { Scene, Vector }
+import ./space/segment { Place, beginning, end_of, segment_at, segment_count, squared_distance_to }
 import ./space/stops
 
 // The finest precision is more than 2^-46 of the longest distance. So it never takes this many
@@ -135,14 +135,27 @@ pub fn gap_at_ends(person: [Point], dog: [Point]) -> F64 {
 // Every part needs this much, since the dog has to be somewhere when the person starts and
 // finishes.
 pub fn gap_to_reach_ends(scene: Scene) -> F64 {
-  var to_first = F64.infinity(), to_last = F64.infinity()
-  for index in 0..segment_count(scene.dog) {
-    run = segment_at(scene.dog, index)
-    to_first = min(to_first, run.squared_distance(scene.person[0]))
-    to_last = min(to_last, run.squared_distance(scene.person[scene.person.size - 1]))
+  to_first = squared_distance_to(scene.dog, scene.person[0])
+  to_last = squared_distance_to(scene.dog, scene.person[scene.person.size - 1])
+  scene.unscaled(max(to_first, to_last).sqrt())
+}
+
+// Returns what a stray point needs just to reach the other path, which is often the distance. A
+// point that's far off is at an end of its path's longest segment.
+fn gap_at_stray_point(scene: Scene) -> F64 {
+  person = squared_gap_at_longest(scene.person, scene.dog)
+  dog = if scene.scope is :any_part { 0.0 } else { squared_gap_at_longest(scene.dog, scene.person) }
+  scene.unscaled(max(person, dog).sqrt())
+}
+
+fn squared_gap_at_longest(path: [Vector], other: [Vector]) -> F64 {
+  var longest = segment_at(path, 0)
+  for index in 1..segment_count(path) {
+    run = segment_at(path, index)
+    if run.squared_length() > longest.squared_length() { longest = run }
   }
 
-  scene.unscaled(max(to_first, to_last).sqrt())
+  max(squared_distance_to(other, longest.start), squared_distance_to(other, longest.end))
 }
 
 // The distance is at least `low`, and the search got through with the leash `enough`.
@@ -166,17 +179,26 @@ fn narrow_bracket(scene: Scene, at_ends: F64, goal: F64) -> Bracket {
 }
 
 // Doubles the leash that the ends need until it's enough. A long leash reaches more of the map, so
-// it's cheaper to come up from below.
+// it's cheaper to come up from below. It skips to just short of what a stray point needs, and then
+// tries that, which usually leaves nothing to halve.
 fn first_bracket(scene: Scene, at_ends: F64, goal: F64) -> Bracket {
   claim is_ruled_out(scene, at_ends, result.low)
 
+  stray = gap_at_stray_point(scene)
   var low = max(at_ends - scene.padding(), 0.0), leash = at_ends
   for _ in 0..max_tries {
     if reach.explore(scene, leash) is some(reached) {
       return Bracket { low, enough: leash, reached }
     }
 
-    (low, leash) = (leash, max(2.0 * leash, goal))
+    low = leash
+    leash = if low < stray - goal {
+      stray - goal / 2.0
+    } else if low < stray {
+      stray
+    } else {
+      max(2.0 * low, goal)
+    }
   }
 
   panic("a leash that spans both paths is enough")

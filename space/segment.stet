@@ -28,6 +28,8 @@ pub const beginning = Place { segment: 0, fraction: 0.0 }
 
 pub fn end_of(path: [Vector]) -> Place { Place { segment: segment_count(path) - 1, fraction: 1.0 } }
 
+pub fn Segment.squared_length(self) -> F64 { (@end - @start).length_squared() }
+
 // Returns the fraction at which the segment comes closest to a point.
 pub fn Segment.nearest(self, point: Vector) -> F64 {
   step = @end - @start
@@ -37,6 +39,16 @@ pub fn Segment.nearest(self, point: Vector) -> F64 {
 
 pub fn Segment.squared_distance(self, point: Vector) -> F64 {
   (point - @start - (@end - @start) * @nearest(point)).length_squared()
+}
+
+// Returns the squared distance from a point to the nearest place on a path.
+pub fn squared_distance_to(path: [Vector], point: Vector) -> F64 {
+  var nearest = F64.infinity()
+  for index in 0..segment_count(path) {
+    nearest = min(nearest, segment_at(path, index).squared_distance(point))
+  }
+
+  nearest
 }
 
 // Returns the part of the segment that the leash reaches from a point.
