@@ -1,6 +1,7 @@
 // A tracker on a short road is parked for 50,000 points. Each vertex-only call has to give its
 // known answer in about a second at most. They all take well under that.
 import frechet { GridPairing, GridPoint, Pairing, Point }
+import random
 
 const stop = 50_000
 
@@ -69,7 +70,45 @@ fn measure(person: [GridPoint], leash: Int) {
   confirm("short vertex_part_within", () => frechet.vertex_part_within(a, b, 0.0) is none)
 }
 
+// Shares the stop out among some of a path's points.
+fn with_stops(edit rng: random.Rng, path: [GridPoint], places: [Size]) -> List<GridPoint> {
+  var repeats = List.filled(path.size, 1)
+  for _ in 0..stop { repeats[places[rng.below(places.size)]] += 1 }
+  List.filled_by(path.size, k => List.filled(repeats[k], path[k])).flat_map(run => run)
+}
+
+// Stops change no distance, wherever they are and however many, and should cost little.
+fn measure_drawn(seed: Int) {
+  var rng = random.new(seed)
+  road = List.filled_by(200, k => GridPoint { x: 5 * k, y: rng.between(-3, 3) })
+  driven = road.map(point => GridPoint { x: point.x + rng.between(-3, 3), y: rng.between(-3, 3) })
+  places: List<Size> = [0, 199, rng.below(200), rng.below(200), rng.below(200)]
+  person = with_stops(edit rng, driven, places[seed % 5..])
+  dog = with_stops(edit rng, road, places[rng.below(5)..])
+
+  whole = frechet.grid_distance(driven, road).squared_leash()
+  part = frechet.grid_part_distance(driven, road).pairing.squared_leash()
+  confirm(
+    "seed {seed}: integers",
+    () => frechet.grid_distance(person, dog).squared_leash() == whole,
+  )
+  confirm("seed {seed}: integer part", () => {
+    frechet.grid_part_distance(person, dog).pairing.squared_leash() == part
+  })
+
+  (a, b) = (as_floats(person), as_floats(dog))
+  confirm("seed {seed}: floats", () => {
+    frechet.vertex_distance(a, b).leash().is_near(F64(whole).sqrt(), 1e-9)
+  })
+
+  confirm("seed {seed}: float part", () => {
+    frechet.vertex_part_distance(a, b).pairing.leash().is_near(F64(part).sqrt(), 1e-9)
+  })
+}
+
 fn main() {
+  for seed in 0..10 { measure_drawn(seed) }
+
   parked = List.filled_by(199 + stop, k => {
     GridPoint { x: 5 * (min(k, 99) + max(k - 99 - stop, 0)), y: 0 }
   })
