@@ -66,6 +66,12 @@ pub fn Table.last_row(self, squared_leash: i128) -> Row {
     invariant @has_row(index - 1, row.cells, squared_leash, @dog.size)
     invariant index == 0 or every cell in row.cells { cell.cost <= squared_leash }
 
+    // A point that's repeated has the same row again, so a long stop costs no time.
+    if index > 0 and @person[index] == @person[index - 1] {
+      proof repeats_row(self, index, @dog.size - 1)
+      continue
+    }
+
     row = @row_at(index, row, squared_leash)
   }
 

@@ -71,11 +71,11 @@ type Cap = i128 where 1 <= it <= max_squared_gap + 1
 
 // The costs in row `index`, from the column `first` on. Every other column costs the cap or more.
 // `barrier` is the narrowest gap that the cap has stopped a hop to, in this row or an earlier one.
-type Row { index: Int, first: Int, costs: List<i128>, barrier: i128 }
+type Row { index: Int, first: Int, costs: Frozen<List<i128>>, barrier: i128 }
 
 // The row before the first. Its one cell is a diagonal step away from the two beginnings.
 fn Row.before_start() -> Row {
-  Row { index: -1, first: -1, costs: [0], barrier: max_squared_gap }
+  Row { index: -1, first: -1, costs: Frozen.of([0]), barrier: max_squared_gap }
 }
 
 fn Row.end(self) -> Int { @first + @costs.size }
@@ -90,13 +90,20 @@ fn Row.next(self, person: [GridPoint], dog: [GridPoint], cap: Cap) -> Row {
   claim result.index == @index + 1 and result.is_right(person, dog, cap)
 
   person_at = person[@index + 1]
+
+  // A point that's repeated has the same row again, so a long stop costs no time or memory.
+  if @index >= 0 and person_at == person[@index] {
+    proof repeats_row(person, dog, @index + 1, dog.size - 1)
+    return Row { ..self, index: @index + 1 }
+  }
+
   start = max(@first, 0)
-  var row = Row { index: @index + 1, first: start, costs: [], barrier: @barrier }, cost = cap
+  var first = start, costs = List<i128>(), barrier = @barrier, cost = cap
   for column in start..dog.size {
-    invariant row.index == @index + 1 and row.first >= 0 and row.first + row.costs.size == column
+    invariant first >= 0 and first + costs.size == column
     invariant cost == min(least(person, dog, @index + 1, column - 1), cap)
     invariant every j in -1..column {
-      row.exact_cost(j, cap) == min(least(person, dog, @index + 1, j), cap)
+      exact_cost(first, costs, j, cap) == min(least(person, dog, @index + 1, j), cap)
     }
 
     if cost == cap and column > @end() { break }
@@ -104,18 +111,18 @@ fn Row.next(self, person: [GridPoint], dog: [GridPoint], cap: Cap) -> Row {
     before = min(cost, min(@cost(column - 1, cap), @cost(column, cap)))
     cost = max(before, squared_gap(person_at, dog[column]))
     if cost < cap {
-      row.costs.push(cost)
+      costs.push(cost)
       continue
     }
 
-    if before < cap { row.barrier = min(row.barrier, cost) }
+    if before < cap { barrier = min(barrier, cost) }
     cost = cap
-    if row.costs.is_empty() { row.first += 1 } else { row.costs.push(cost) }
+    if costs.is_empty() { first += 1 } else { costs.push(cost) }
   }
 
-  while row.costs.last() == cap { _ = row.costs.pop() }
+  while costs.last() == cap { _ = costs.pop() }
 
-  row
+  Row { index: @index + 1, first, costs: Frozen.of(costs), barrier }
 }
 
 pub fn closest_pairing(person: [GridPoint], dog: [GridPoint]) -> GridPairing {

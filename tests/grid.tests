@@ -56,6 +56,11 @@ pub fn wander(edit rng: random.Rng, size: Int) -> List<GridPoint> {
   })
 }
 
+// Repeats some of a path's points.
+pub fn with_stops(edit rng: random.Rng, points: [GridPoint]) -> List<GridPoint> {
+  points.flat_map(point => List.filled([1, 1, 2, 4][rng.below(4)], point))
+}
+
 test "only the points count, and not the segments between them" {
   pairing = frechet.grid_distance(path([(0, 0), (8, 0)]), path([(0, 1), (3, 1), (8, 1)]))
   expect hops(pairing) == [(0, 0), (0, 1), (1, 2)]
@@ -103,4 +108,10 @@ test "paths that wander near each other get the plain answer" (seed: u32) {
   var rng = random.new(seed)
   person = wander(edit rng, rng.between(1, 40))
   expect_plain_answer(person, wander(edit rng, rng.between(1, 40)))
+}
+
+test "so do paths with stops" (seed: u32) {
+  var rng = random.new(seed)
+  (person, dog) = (wander(edit rng, rng.between(1, 15)), wander(edit rng, rng.between(1, 15)))
+  expect_plain_answer(with_stops(edit rng, person), with_stops(edit rng, dog))
 }

@@ -1,6 +1,6 @@
 import frechet { GridPair, GridPart, GridPoint }
 import random
-import ./grid { hops, path, plain_distance, plain_gap, wander }
+import ./grid { hops, path, plain_distance, plain_gap, wander, with_stops }
 
 // Measures every part, and ranks them in the ticket's words. Returns the squared distance, the
 // start and the end.
@@ -90,4 +90,10 @@ test "so does a route of two laps and a way back, where ties are common" (seed: 
   var rng = random.new(seed)
   lap = wander(edit rng, rng.between(1, 6))
   expect_plain_choice(wander(edit rng, rng.between(1, 6)), lap + lap + lap.reversed())
+}
+
+test "so do paths with stops" (seed: u32) {
+  var rng = random.new(seed)
+  (recording, route) = (wander(edit rng, rng.between(1, 4)), wander(edit rng, rng.between(1, 6)))
+  expect_plain_choice(with_stops(edit rng, recording), with_stops(edit rng, route))
 }

@@ -43,6 +43,15 @@ proof fn no_way_in(table: Table, i: Int, from: Int, to: Int, cap: Int) {
   if from < to { no_way_in(table, i, from, to - 1, cap) }
 }
 
+// If the person's point is the same as the one before, so is its row.
+proof fn repeats_row(table: Table, i: Int, last: Int) {
+  require 0 < i < table.person.size, table.person[i] == table.person[i - 1], last >= -1
+  decreases last + 1
+  claim every j in -1..last + 1 { table.least(i, j) == table.least(i - 1, j) }
+
+  if last >= 0 { repeats_row(table, i, last - 1) }
+}
+
 // A cell's cost is no more than any leash that reaches it.
 proof fn no_shortcut(table: Table, pairs: [GridPair], start: Int, end: Int, leash: Int, k: Int) {
   require is_way(table.person, table.dog, pairs, start, table.person.size - 1, end, leash)

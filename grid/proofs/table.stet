@@ -21,12 +21,12 @@ spec fn Row.is_right(self, person: [GridPoint], dog: [GridPoint], cap: i128) -> 
     and -1 <= @first
     and @first + @costs.size <= dog.size
     and every j in -1..dog.size {
-      @exact_cost(j, cap) == min(least(person, dog, @index, j), cap)
+      exact_cost(@first, @costs.value, j, cap) == min(least(person, dog, @index, j), cap)
     }
 }
 
-spec fn Row.exact_cost(self, column: Int, cap: i128) -> Int {
-  if @first <= column < @first + @costs.size { @costs[column - @first] } else { cap }
+spec fn exact_cost(first: Int, costs: [i128], column: Int, cap: i128) -> Int {
+  if first <= column < first + costs.size { costs[column - first] } else { cap }
 }
 
 // The kept rows are right, start with the one before the first, and rise to below `end`.
@@ -59,6 +59,15 @@ proof fn is_reachable(person: [GridPoint], dog: [GridPoint], i: Int, j: Int) {
   } else if j > 0 {
     is_reachable(person, dog, i, j - 1)
   }
+}
+
+// If the person's point is the same as the one before, so is its row.
+proof fn repeats_row(person: [GridPoint], dog: [GridPoint], i: Int, last: Int) {
+  require 0 < i < person.size, person[i] == person[i - 1], -1 <= last < dog.size
+  decreases last + 1
+  claim every j in -1..last + 1 { least(person, dog, i, j) == least(person, dog, i - 1, j) }
+
+  if last >= 0 { repeats_row(person, dog, i, last - 1) }
 }
 
 // Nothing gets past a row that has reached the cap all the way along.
