@@ -1,7 +1,9 @@
 // README.md's test for whether a recording did the whole route.
 
 import frechet { Point }
-import ./helpers { path }
+import random
+import ./distance { sampled }
+import ./helpers { lattice_path, path }
 import ./part_leash { lies_along }
 
 // This is README.md's function.
@@ -34,4 +36,17 @@ test "a recording may miss what's within the leash, but no more" {
   expect did_whole_route(path([(3.0, 4.0), (100.0, 0.0), (106.0, 92.0)]), route)
   expect not did_whole_route(path([(3.0, 4.0), (100.0, 0.0)]), route)
   expect did_whole_route(path([(0.0, 0.0), (100.0, 0.0), (100.0, 80.0)]), route)
+}
+
+// A lattice path is full of spurs, loops and pauses, at its ends too.
+test "following any route counts as doing it, and leaving off its end doesn't" (seed: u32) {
+  var rng = random.new(seed)
+  scale = [1.0, 5.0, 100.0][rng.below(3)]
+  route = lattice_path(edit rng, 12).map(point => Point { x: scale * point.x, y: scale * point.y })
+  noise = [0.0, 3.0, 29.0][rng.below(3)]
+  recording = sampled(route, 3).map(point => Point { ..point, z: noise * rng.float() })
+  expect did_whole_route(recording, route)
+
+  beyond = Point { ..route[route.size - 1], z: -31.0 }
+  expect not did_whole_route(recording, route + [beyond])
 }
