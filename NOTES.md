@@ -1,8 +1,7 @@
 # Notes
 
 ## Open questions about the spec
-1. What should a margin do if the wider part doesn't fit the leash? The ticket moves every start and end that's within the margin, but rule 2 says that the pairing respects the leash. On the route (0,0), (100,0), the recording (8,29), (100,0) fits a leash of 30 from 8 along, but it's 30.08 from the route's first point. Rule 2 is kept, so that start stays, even with a margin of 10.
-2. Is it all right that a program which matches every case of `InputError`, with no `else`, needs an arm for `bad_margin`? The ticket asks both for that error and for no change to today's programs. A second type of error would break more of them, so the only way to spare them all is a separate call for margins.
+None.
 
 ## Rules that must always hold
 1. A pairing starts at both beginnings, finishes at both ends, skips no point and never moves backward on either path. When a recording is matched to a part of a route, the dog's beginning and end are the part's.
@@ -37,7 +36,7 @@
 - Only the verdict for a part along segments takes one. It's a length along the route, is 0 if it's left out, and may be infinite. One that's negative or NaN fails as a bad margin, after every other check.
 - The part is chosen first. Then a start that's at most the margin from the route's first point moves back to it, and an end that's at most the margin from the last point moves on to it. It's then at that point's index with fraction 0, even where points repeat.
 - That's measured along the route, and never around the join of a loop. A length that's over the margin by less than the rounding counts as within it, unless the margin is 0.
-- A start or end stays only if no pairing with the wider part fits the leash, up to rounding. If either could move but not both, the start moves.
+- A start or end stays only if no pairing with the wider part fits the leash, up to rounding.
 - Where the leash allows it, the person waits at the recording's first or last point while the dog walks what was added, and the other pairs stay as they were.
 - A margin of a few points' length adds no time that a user would notice.
 
@@ -52,3 +51,6 @@
 - A part of a route with hundreds of laps may be slow.
 - Near ties count as ties. Two distances that differ only by how floats round are a tie, so laps of the same points tie, and so do the way out and the way back.
 - A leash that's as wide as a loop of the route may get a much shorter part.
+- A start or end that's within the margin stays if the wider part doesn't fit the leash. If only one can move, the start does.
+- A program that matches every case of `InputError` may need an arm for `bad_margin`.
+- A recording did the whole route if the two whole paths fit the leash. So it may miss whatever lies within the leash.

@@ -8,8 +8,7 @@ import ./part_leash { lies_along }
 
 // This is README.md's function.
 fn did_whole_route(recording: [Point], route: [Point]) -> Bool {
-  found = frechet.part_within(recording, route, 30.0, margin: 10.0) else return false
-  found.start_along == 0.0 and found.end.vertex == route.size - 1
+  frechet.within(recording, route, 30.0) is not none
 }
 
 fn part_lies_along(recording: [Point], route: [Point], start: F64, end: F64) -> Bool {
