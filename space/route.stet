@@ -1,5 +1,6 @@
 // Picks one route through the map, by going back from its end through what the search reached.
 
+import ./guide { Guide }
 import ./reach { Reach, Row }
 import ./scene { Scene, Vector }
 import ./segment { Place, segment_at, segment_count }
@@ -16,7 +17,7 @@ pub fn trace(scene: Scene, reach: Reach, end: Place) -> List<Size> {
   claim is_route(scene, result, end)
 
   var at = Crossing { segment: end.segment, limit: end.fraction }
-  var route: List<Size> = [at.segment]
+  var route: List<Size> = [at.segment], guide = Guide(at.segment)
 
   // The rows that the search didn't keep are filled in as they're needed, and dropped once used.
   var rows = copy reach.kept
@@ -30,7 +31,10 @@ pub fn trace(scene: Scene, reach: Reach, end: Place) -> List<Size> {
     }
 
     row = rows.pop() else panic("the first row is always kept")
-    at = step_back(scene, reach.squared_leash, row, at)
+    walked = segment_at(scene.person, vertex)
+    guide.follow(scene.dog, walked, reach.squared_leash)
+    at = step_back(scene, reach.squared_leash, row, at, guide)
+    guide.rejoin(scene.dog, walked, reach.squared_leash, at.segment)
     route.push(at.segment)
   }
 
@@ -45,12 +49,13 @@ pub spec fn is_route(scene: Scene, route: [Size], end: Place) -> Bool {
     and every k in 1..route.size { route[k - 1] <= route[k] }
 }
 
-// Takes the person back to the row's vertex from the next one, and the dog back with them.
-fn step_back(scene: Scene, squared_leash: F64, row: Row, from: Crossing) -> Crossing {
+// Takes the person back to the row's vertex from the next one, and the dog back with them. The dog
+// heads for the guide's segment, and `dog_lead` chooses among the few that are close enough.
+fn step_back(scene: Scene, squared_leash: F64, row: Row, from: Crossing, guide: Guide) -> Crossing {
   claim result.segment <= from.segment
 
   walked = segment_at(scene.person, row.vertex)
-  goal = row.first_from(0) else panic("every row was reached")
+  goal = row.first_from(guide.segment) else guide.segment
   var found: Crossing? = none, person_limit = 1.0
   for column in reverse 0..from.segment + 1 {
     run = segment_at(scene.dog, column)
@@ -59,13 +64,16 @@ fn step_back(scene: Scene, squared_leash: F64, row: Row, from: Crossing) -> Cros
       span = run.span_near(walked.start, squared_leash) else panic("what's reached is in range")
       found = Crossing { segment: column, limit: min(dog_limit, span.high) }
 
-      // A tie goes to whoever didn't move last, which keeps two equal paths in step.
-      lead = dog_lead(scene, row.vertex, column)
-      if lead > 0.0 or (lead == 0.0 and column < from.segment) { break }
+      if column <= goal or guide.is_usual(run.squared_distance(walked.start)) {
+        // A tie goes to whoever didn't move last, which keeps two equal paths in step.
+        lead = dog_lead(scene, row.vertex, column)
+        if lead > 0.0 or (lead == 0.0 and column < from.segment) { break }
+      }
     }
 
-    // A long leash may span all the rest of the dog's path, in row after row.
-    if column <= goal { break }
+    // Left to `dog_lead`, the dog could run on to the end of the leash. And a long leash may span
+    // all the rest of its path, which would be looked at in row after row.
+    if found is not none and column < goal { break }
 
     span = walked.span_near(run.start, squared_leash) else break
     if span.low > person_limit { break }
