@@ -8,7 +8,7 @@ import ./boxes { Boxes }
 pub type Vector = Vec3<F64>
 
 // No two points in a scene are this far apart.
-pub const longest_leash = 2.0
+const longest_leash = 2.0
 
 // The rounding that callers are told to expect, as a share of the scene's extent.
 const promised_rounding = 1e-13

@@ -4,10 +4,10 @@
 // taut everywhere. These are as close as they can be, whatever leash was asked about.
 
 import ../pairing { Fraction }
-import ./scene { Vector, longest_leash }
+import ./scene { Vector }
 import ./segment { Segment }
 
-// This narrows the longest leash to less than an epsilon.
+// This narrows a segment to less than an epsilon.
 const halvings = 56
 
 // Returns a fraction for each vertex. They never decrease.
@@ -16,23 +16,8 @@ pub fn choose(segment: Segment, vertices: [Vector]) -> List<Fraction> {
   claim every k in 1..result.size { result[k - 1] <= result[k] }
 
   var stops: List<Fraction> = vertices.map(vertex => segment.nearest(vertex))
-  if stops.is_sorted() { return stops }
-
-  // Each stretch in which the vertices double back is settled by itself, so that a small one
-  // doesn't take up the leash that a larger one needs.
-  least_ahead = held_back(stops)
-  var start = 0, furthest = 0.0
-  for end in 1..=stops.size {
-    furthest = max(furthest, stops[end - 1])
-    if end < stops.size and furthest > least_ahead[end] { continue }
-    if end - start > 1 {
-      push_forward(segment, vertices[start..end], edit stops[start..end])
-    }
-
-    start = end
-  }
-
-  held_back(stops)
+  settle(segment, vertices, edit stops, 0.0, 1.0, halvings)
+  stops
 }
 
 // Like `choose`, for a walker who has to stay from `low` to `high`. What's in range of a vertex is
@@ -51,37 +36,56 @@ pub fn choose_between(
   choose(segment, vertices).map(stop => min(max(stop, low), high))
 }
 
-// Lowers each stop that's beyond a later one.
-fn held_back(take stops: List<Fraction>) -> List<Fraction> {
-  claim result.size == (old stops).size
-  claim every k in 1..result.size { result[k - 1] <= result[k] }
+// Moves the stops to between `low` and `high`, and puts them in order by halving that range. A stop
+// only leaves its nearest place if its vertex and another double back, and then its gap is no wider
+// than those two need. So a lesser turn never takes up the leash that a greater one needs.
+fn settle(
+  segment: Segment,
+  vertices: [Vector],
+  edit stops: [Fraction],
+  low: Fraction,
+  high: Fraction,
+  halvings_left: Size,
+) {
+  require low <= high, vertices.size == stops.size
+  decreases halvings_left
+  claim every stop in stops { low <= stop <= high }
+  claim every k in 1..stops.size { stops[k - 1] <= stops[k] }
 
-  var lowered = stops
-  for k in reverse 1..lowered.size { lowered[k - 1] = min(lowered[k - 1], lowered[k]) }
-  lowered
+  for edit stop in stops { stop = min(max(stop, low), high) }
+  if stops.is_sorted() { return }
+  if halvings_left == 0 {
+    stops.fill(low)
+    return
+  }
+
+  middle = (low + high) / 2.0
+  split = count_before(segment, vertices, stops, middle)
+  settle(segment, vertices[..split], edit stops[..split], low, middle, halvings_left - 1)
+  settle(segment, vertices[split..], edit stops[split..], middle, high, halvings_left - 1)
 }
 
-// Raises each stop to where the earlier vertices have pulled the walker, on the shortest leash that
-// gets past them all.
-fn push_forward(segment: Segment, vertices: [Vector], edit stops: [Fraction]) {
-  var too_short = 0.0, enough = longest_leash
-  for _ in 0..halvings {
-    leash = (too_short + enough) / 2.0
-    if can_pass(segment, vertices, leash) { enough = leash } else { too_short = leash }
+// Returns how many of the vertices to pass before the walker goes beyond `middle`. Where an early
+// one pulls forward and a late one pulls back, the one that's further away gets its side.
+fn count_before(segment: Segment, vertices: [Vector], stops: [Fraction], middle: F64) -> Size {
+  claim result <= stops.size
+
+  place = segment.start + (segment.end - segment.start) * middle
+  var first = 0, end = stops.size
+  while first < end {
+    decreases end - first
+
+    if stops[first] <= middle {
+      first += 1
+    } else if stops[end - 1] >= middle {
+      end -= 1
+    } else if (vertices[first] - place).length_squared()
+        <= (vertices[end - 1] - place).length_squared() {
+      first += 1
+    } else {
+      end -= 1
+    }
   }
 
-  var at = 0.0
-  for k, vertex in vertices {
-    at = segment.first_near(vertex, enough * enough, at) else panic("this leash was enough")
-    stops[k] = max(stops[k], at)
-  }
-}
-
-fn can_pass(segment: Segment, vertices: [Vector], leash: F64) -> Bool {
-  var at = 0.0
-  for vertex in vertices {
-    at = segment.first_near(vertex, leash * leash, at) else return false
-  }
-
-  true
+  first
 }

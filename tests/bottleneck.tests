@@ -3,7 +3,8 @@
 import frechet { Pairing, Point }
 import random
 import ./helpers {
-  drifting_path, expect_sound, expect_sound_part, lattice_path, place, plain_gap, slanted_paths,
+  drifting_path, expect_sound, expect_sound_part, lattice_path, path, place, plain_gap,
+  slanted_paths,
 }
 import ./model { leash_works }
 import ./part_leash { cut }
@@ -62,6 +63,13 @@ test "a walk that turns back is tautest at one end of the way back" {
     expect pairing.leash().is_near(102.5, 0.01)
     expect 896 <= pairing.tautest.person.vertex <= 900 and pairing.tautest.person.fraction == 0.0
     expect pairing.tautest.dog.point.x.is_near(802.5, 1.0)
+  }
+}
+
+test "turning back beside one long segment takes only the leash that it needs" {
+  recording = path([(0.0, 0.0), (500.0, 0.0), (440.0, 100.0), (380.0, 0.0), (999.0, 0.0)])
+  for pairing in pairings(recording, [line[0], line[999]], 0.01) {
+    expect pairing.pairs.map(pair => pair.gap.round_to(6)) == [0.0, 60.0, 100.0, 60.0, 0.0]
   }
 }
 
