@@ -10,6 +10,7 @@ import ./space/reach { Reach }
 import ./space/route
 import ./space/scene { Scene, Vector }
 import ./space/segment { Place, beginning, end_of, segment_at, segment_count, squared_distance_to }
+import ./space/shortcuts { Moment }
 import ./space/stops
 
 // The finest precision is more than 2^-46 of the longest distance. So it never takes this many
@@ -92,7 +93,8 @@ pub fn bounds(person: [Point], dog: [Point], scene: Scene, precision: F64) -> Bo
   // The rest of the precision is for the padding of the search, and of the upper bound.
   goal = precision - scene.rounding() / 2.0
   bracket = narrow_bracket(scene, gap_at_ends(person, dog), goal)
-  pairing = walk_whole(person, dog, scene, bracket.reached)
+  found = walk_whole(person, dog, scene, bracket.reached)
+  pairing = eased(person, dog, scene, bracket.too_short(scene), found)
   Bounds { low: bracket.low, high: pairing.leash() + scene.padding(), pairing }
 }
 
@@ -111,7 +113,8 @@ pub fn part_bounds(person: [Point], dog: [Point], scene: Scene, precision: F64) 
   // Choosing the part pads the leash once more.
   goal = precision - 0.75 * scene.rounding()
   bracket = narrow_bracket(scene, gap_to_reach_ends(scene), goal)
-  pairing = walk_part(person, dog, scene, bracket.enough, bracket.reached)
+  found = walk_part(person, dog, scene, bracket.enough, bracket.reached)
+  pairing = eased(person, dog, scene, bracket.too_short(scene), found)
   Bounds { low: bracket.low, high: pairing.leash() + scene.padding(), pairing }
 }
 
@@ -160,6 +163,10 @@ fn squared_gap_at_longest(path: [Vector], other: [Vector]) -> F64 {
 
 // The distance is at least `low`, and the search got through with the leash `enough`.
 data Bracket { low: F64, enough: F64, reached: Reach }
+
+// Returns a leash that's within the precision of the distance, but on which every gap is plainly
+// narrower than it, even after a search has added its padding.
+fn Bracket.too_short(self, scene: Scene) -> F64 { @low - 2.0 * scene.padding() }
 
 // Halves the first bracket until it's no wider than the goal.
 fn narrow_bracket(scene: Scene, at_ends: F64, goal: F64) -> Bracket {
@@ -226,6 +233,34 @@ fn walk_part(person: [Point], dog: [Point], scene: Scene, leash: F64, reached: R
 
   chosen = choice.choose(scene, leash, reached)
   walk(person, dog, scene, chosen.start, chosen.end, chosen.dog_segments)
+}
+
+// Returns a pairing with the same start and end that's tautest at a real bottleneck, which is a
+// place that the leash `too_short` has no way around.
+fn eased(
+  person: [Point],
+  dog: [Point],
+  scene: Scene,
+  too_short: F64,
+  take found: Pairing,
+) -> Pairing {
+  proved require scene.has_sizes(person.size, dog.size), found.is_sound_for_part(person, dog)
+  claim result.is_sound_for_part(person, dog)
+  claim dog_start(result).is_same(dog_start(old found))
+  claim dog_end(result).is_same(dog_end(old found))
+
+  // Some place needs more than that leash, so if only one has more, it's that one.
+  if too_short <= 0.0 or found.pairs.count(pair => pair.gap > too_short) < 2 { return found }
+
+  moments = found.pairs.map(pair => Moment {
+    person: place_of(person, pair.person),
+    dog: place_of(dog, pair.dog),
+    is_tautest: pair == found.tautest,
+  })
+
+  dog_segments = shortcuts.reroute(scene, too_short, moments) else return found
+  (start, end) = (place_of(dog, dog_start(found)), place_of(dog, dog_end(found)))
+  walk(person, dog, scene, start, end, route.checked(scene, dog_segments, end))
 }
 
 // Turns a route into a pairing, with a pair for each vertex that's passed. The walkers take turns

@@ -54,6 +54,11 @@ pub fn Row.low_on(self, segment: Size) -> F64? {
   @stretches.get(@stretches.partition_point(stretch => stretch.last < segment))?.low_on(segment)
 }
 
+// For a place that's in range, says whether it can be reached.
+pub fn Row.has(self, place: Place) -> Bool {
+  @low_on(place.segment) is some(low) and low <= place.fraction
+}
+
 // Returns the first of the dog's segments that can be reached, from this one on.
 pub fn Row.first_from(self, segment: Size) -> Size? {
   stretch = try @stretches.get(@stretches.partition_point(stretch => stretch.last < segment))
@@ -185,6 +190,29 @@ pub fn explore(scene: Scene, leash: F64) -> Reach? {
 // Like `explore`, for a dog that starts at a place that's in range, and may finish anywhere.
 pub fn explore_from(scene: Scene, leash: F64, start: Place) -> Reach? {
   sweep(scene, scene.padded(leash) * scene.padded(leash), Row.starting_at(start))
+}
+
+// Like `explore_from`, for a person who sets out from any vertex, and only goes as far as the first
+// row that will do.
+pub fn explore_until(
+  scene: Scene,
+  leash: F64,
+  vertex: Size,
+  start: Place,
+  will_do: fn(Row) -> Bool,
+) -> Reach? {
+  squared_leash = scene.padded(leash) * scene.padded(leash)
+  row_count = segment_count(scene.person)
+  stride = row_count.isqrt()
+  var row = Row { ..Row.starting_at(start), vertex }, kept = List<Row>()
+  for step in 0..row_count - vertex {
+    if step % stride == 0 { kept.push(row) }
+    row = row.next(scene, squared_leash)
+    if row.stretches.is_empty() { break }
+    if will_do(row) { return Reach { squared_leash, kept, last: row } }
+  }
+
+  none
 }
 
 // Takes the person from the first row to their last vertex, unless the dog can't keep up.

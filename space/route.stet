@@ -8,21 +8,34 @@ import ./segment { Place, segment_at, segment_count }
 // How many segments a choice of route looks at. One isn't enough to see past a recording's jitter.
 const lookback = 4
 
-// Where the dog is when the person is at a vertex: on `segment`, and no further than `limit`.
-data Crossing { segment: Size, limit: F64 }
-
 // Returns, for each of the person's segments, the one that the dog is on when it's finished. The
 // dog finishes at `end`, which the search has to have reached.
 pub fn trace(scene: Scene, reach: Reach, end: Place) -> List<Size> {
   claim is_route(scene, result, end)
 
-  var at = Crossing { segment: end.segment, limit: end.fraction }
-  var route: List<Size> = [at.segment], guide = Guide(at.segment)
+  places_between(scene, reach, 0, segment_count(scene.person), end).map(place => place.segment)
+}
+
+// The same for a search from the person's vertex `first` to `last`. Returns the furthest that the
+// dog can be along its segment, at each vertex after the first.
+pub fn places_between(
+  scene: Scene,
+  reach: Reach,
+  first: Size,
+  last: Size,
+  end: Place,
+) -> List<Place> {
+  require first < last
+  claim result.size == last - first and result[result.size - 1].segment == end.segment
+  claim every place in result { place.segment <= end.segment }
+  claim every k in 1..result.size { result[k - 1].segment <= result[k].segment }
+
+  var at = end, places: List<Place> = [end], guide = Guide(end.segment)
 
   // The rows that the search didn't keep are filled in as they're needed, and dropped once used.
   var rows = copy reach.kept
-  for vertex in reverse 1..segment_count(scene.person) {
-    invariant route[route.size - 1] == at.segment
+  for vertex in reverse first + 1..last {
+    invariant places[places.size - 1].segment == at.segment
 
     while rows[rows.size - 1].vertex < vertex {
       decreases vertex - rows[rows.size - 1].vertex
@@ -35,10 +48,18 @@ pub fn trace(scene: Scene, reach: Reach, end: Place) -> List<Size> {
     guide.follow(scene.dog, walked, reach.squared_leash)
     at = step_back(scene, reach.squared_leash, row, at, guide)
     guide.rejoin(scene.dog, walked, reach.squared_leash, at.segment)
-    route.push(at.segment)
+    places.push(at)
   }
 
-  route.reverse()
+  places.reverse()
+  places
+}
+
+// For a route that was pieced together from several searches.
+pub fn checked(scene: Scene, take route: List<Size>, end: Place) -> List<Size> {
+  require route.size == segment_count(scene.person), route.is_sorted(), route.last() == end.segment
+  claim is_route(scene, result, end)
+
   route
 }
 
@@ -51,18 +72,18 @@ pub spec fn is_route(scene: Scene, route: [Size], end: Place) -> Bool {
 
 // Takes the person back to the row's vertex from the next one, and the dog back with them. The dog
 // heads for the guide's segment, and `dog_lead` chooses among the few that are close enough.
-fn step_back(scene: Scene, squared_leash: F64, row: Row, from: Crossing, guide: Guide) -> Crossing {
+fn step_back(scene: Scene, squared_leash: F64, row: Row, from: Place, guide: Guide) -> Place {
   claim result.segment <= from.segment
 
   walked = segment_at(scene.person, row.vertex)
   goal = row.first_from(guide.segment) else guide.segment
-  var found: Crossing? = none, person_limit = 1.0
+  var found: Place? = none, person_limit = 1.0
   for column in reverse 0..from.segment + 1 {
     run = segment_at(scene.dog, column)
-    dog_limit = if column == from.segment { from.limit } else { 1.0 }
+    dog_limit = if column == from.segment { from.fraction } else { 1.0 }
     if row.low_on(column) is some(low) and low <= dog_limit {
       span = run.span_near(walked.start, squared_leash) else panic("what's reached is in range")
-      found = Crossing { segment: column, limit: min(dog_limit, span.high) }
+      found = Place { segment: column, fraction: min(dog_limit, span.high) }
 
       if column <= goal or guide.is_usual(run.squared_distance(walked.start)) {
         // A tie goes to whoever didn't move last, which keeps two equal paths in step.

@@ -60,6 +60,8 @@ pub fn Scene.reversed(self, dog_size: Size) -> Scene {
   Scene { ..self, person: @person.reversed(), dog, dog_boxes }
 }
 
+pub fn Scene.with_person(self, take person: List<Vector>) -> Scene { Scene { ..self, person } }
+
 pub spec fn Scene.has_sizes(self, person_size: Int, dog_size: Int) -> Bool {
   @person.size == person_size and @dog.size == dog_size
 }
@@ -70,7 +72,7 @@ fn scaled(path: [Point], origin: Point, exponent: Int) -> List<Vector> {
 
 // Converts a caller's leash to the one to search with, in the scene's units.
 pub fn Scene.padded(self, leash: F64) -> F64 {
-  min(leash.ldexp(-@exponent) + padding_share * @extent, longest_leash)
+  min(@scaled(leash) + padding_share * @extent, longest_leash)
 }
 
 // Returns the index of the first of the distances that's the least, up to rounding. They're in the
@@ -81,6 +83,7 @@ pub fn Scene.first_nearest(self, distances: [F64]) -> Size {
     else panic("the least is one of them")
 }
 
+pub fn Scene.scaled(self, length: F64) -> F64 { length.ldexp(-@exponent) }
 pub fn Scene.unscaled(self, length: F64) -> F64 { length.ldexp(@exponent) }
 
 // These two are in the caller's units.

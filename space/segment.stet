@@ -28,6 +28,11 @@ pub const beginning = Place { segment: 0, fraction: 0.0 }
 
 pub fn end_of(path: [Vector]) -> Place { Place { segment: segment_count(path) - 1, fraction: 1.0 } }
 
+pub fn point_at(path: [Vector], place: Place) -> Vector {
+  run = segment_at(path, place.segment)
+  run.start + (run.end - run.start) * place.fraction
+}
+
 pub fn Segment.squared_length(self) -> F64 { (@end - @start).length_squared() }
 
 // Returns the fraction at which the segment comes closest to a point.
