@@ -5,6 +5,7 @@ import ./pairing {
   goes_forward, on_segment, pair_of, pairing_of,
 }
 import ./space/choice
+import ./space/ends
 import ./space/map { is_blocked }
 import ./space/reach { Reach }
 import ./space/route
@@ -13,8 +14,8 @@ import ./space/segment { Place, beginning, end_of, segment_at, segment_count, sq
 import ./space/shortcuts { Moment }
 import ./space/stops
 
-// The finest precision is more than 2^-46 of the longest distance. So it never takes this many
-// doublings to get from the one to the other, or this many halvings to get back.
+// The finest goal for a bracket is more than 2^-50 of the longest distance. So it never takes this
+// many doublings to get from the one to the other, or this many halvings to get back.
 const max_tries = 64
 
 // The true distance is at least `low` and at most `high`, rounding included. So is the pairing's
@@ -114,7 +115,11 @@ pub fn part_bounds(person: [Point], dog: [Point], scene: Scene, precision: F64) 
   goal = precision - 0.75 * scene.rounding()
   bracket = narrow_bracket(scene, gap_to_reach_ends(scene), goal)
   found = walk_part(person, dog, scene, bracket.enough, bracket.reached)
-  pairing = eased(person, dog, scene, bracket.too_short(scene), found)
+  var pairing = eased(person, dog, scene, bracket.too_short(scene), found)
+  if may_be_held_by_an_end(pairing, bracket.too_short(scene)) {
+    pairing = walk_loosened_part(person, dog, scene)
+  }
+
   Bounds { low: bracket.low, high: pairing.leash() + scene.padding(), pairing }
 }
 
@@ -233,6 +238,40 @@ fn walk_part(person: [Point], dog: [Point], scene: Scene, leash: F64, reached: R
 
   chosen = choice.choose(scene, leash, reached)
   walk(person, dog, scene, chosen.start, chosen.end, chosen.dog_segments)
+}
+
+// The leash is tautest while the dog waits at its start or end, and nearly as taut somewhere else.
+fn may_be_held_by_an_end(found: Pairing, too_short: F64) -> Bool {
+  spot = found.tautest
+  is_waiting = (spot.dog == dog_start(found) and spot != found.pairs[0])
+    or (spot.dog == dog_end(found) and spot != found.pairs[found.pairs.size - 1])
+  is_waiting and found.pairs.any(pair => pair.gap > too_short and pair.dog != spot.dog)
+}
+
+// Chooses the part for the distance itself, and then takes the strain off its start and end. They
+// move by so little that they're still the rules' choice, up to rounding.
+fn walk_loosened_part(person: [Point], dog: [Point], scene: Scene) -> Pairing {
+  proved require scene.has_sizes(person.size, dog.size)
+  claim result.is_sound_for_part(person, dog)
+
+  bracket = narrow_bracket(scene, gap_to_reach_ends(scene), scene.padding() / 4.0)
+  too_short = bracket.too_short(scene)
+  chosen = choice.choose(scene, bracket.enough, bracket.reached)
+  tight = walk(person, dog, scene, chosen.start, chosen.end, chosen.dog_segments)
+
+  start =
+    ends.loosened_start(scene, too_short, chosen.start, passed(scene, tight, dog_start(tight)))
+  end = ends.loosened_end(scene, too_short, chosen.end, passed(scene, tight, dog_end(tight)))
+  var dog_segments = chosen.dog_segments
+  dog_segments[dog_segments.size - 1] = end.segment
+  found = walk(person, dog, scene, start, end, route.checked(scene, dog_segments, end))
+  eased(person, dog, scene, too_short, found)
+}
+
+// Returns the person's vertices at which the dog is at one position.
+fn passed(scene: Scene, found: Pairing, dog: Position) -> List<Vector> {
+  waiting = found.pairs.filter(pair => pair.dog == dog and pair.person.fraction == 0.0)
+  waiting.map(pair => scene.person[pair.person.vertex])
 }
 
 // Returns a pairing with the same start and end that's tautest at a real bottleneck, which is a

@@ -80,6 +80,13 @@ test "lattice paths get true bounds, and the best choice for the pairing's leash
   }
 }
 
+test "on any precision, an end that's loosened is still the best choice" {
+  recording = along_x([5.0, 6.0]).map(point => Point { ..point, z: 1.0 }) + along_x([0.0, 2.0, 2.0])
+  route = path([(6.0, 1.0), (4.0, 0.0), (0.0, 1.0), (6.0, 1.0), (4.0, 3.0), (0.0, 0.0)])
+  found = checked_part(recording, route, each(0.3, 1e300, F64.infinity()))
+  expect_no_better_cut(recording, route, found.pairing.leash() - 1e-12, found)
+}
+
 test "longer paths get true bounds" (seed: u32) {
   var rng = random.new(seed)
   _ = finest_part(drifting_path(edit rng, 12), drifting_path(edit rng, 40))
