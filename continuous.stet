@@ -298,6 +298,11 @@ fn eased(
   })
 
   dog_segments = shortcuts.reroute(scene, too_short, moments) else return found
+  prove dog_start(found).lies_on(dog) and dog_end(found).lies_on(dog) by {
+    unfold found.pairs[0].is_measured(person, dog)
+    unfold latest(found.pairs).is_measured(person, dog)
+  }
+
   (start, end) = (place_of(dog, dog_start(found)), place_of(dog, dog_end(found)))
   walk(person, dog, scene, start, end, route.checked(scene, dog_segments, end))
 }
@@ -397,6 +402,8 @@ fn position_of(path: [Point], place: Place) -> Position {
 
 // No segment starts at a path's last point, so that's given as the end of the one before.
 fn place_of(path: [Point], position: Position) -> Place {
+  claim if position.lies_on(path) { position_of(path, result).is_same(position) }
+
   if position.vertex == path.size - 1 and path.size > 1 {
     return Place { segment: position.vertex - 1, fraction: 1.0 }
   }

@@ -61,6 +61,8 @@ fn settle(
 
   middle = (low + high) / 2.0
   split = count_before(segment, vertices, stops, middle)
+
+  // allow(deep-input): the depth is at most `halvings`.
   settle(segment, vertices[..split], edit stops[..split], low, middle, halvings_left - 1)
   settle(segment, vertices[split..], edit stops[split..], middle, high, halvings_left - 1)
 }
