@@ -46,6 +46,14 @@ pub fn Segment.squared_distance(self, point: Vector) -> F64 {
   (point - @start - (@end - @start) * @nearest(point)).length_squared()
 }
 
+// Returns the fraction at which the segment's line is as near to one point as to the other, or none
+// if it doesn't lead from `behind` toward `ahead`.
+pub fn Segment.halfway(self, behind: Vector, ahead: Vector) -> F64? {
+  apart = ahead - behind
+  lead = (@end - @start).dot(apart)
+  if lead > 0.0 { ((behind + ahead) * 0.5 - @start).dot(apart) / lead } else { none }
+}
+
 // Returns the squared distance from a point to the nearest place on a path.
 pub fn squared_distance_to(path: [Vector], point: Vector) -> F64 {
   var nearest = F64.infinity()

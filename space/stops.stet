@@ -59,6 +59,12 @@ fn settle(
     return
   }
 
+  // Most turns are of just two vertices, and the walker stands as far from one as from the other.
+  if vertices is [ahead, behind] and segment.halfway(behind, ahead) is some(stop) {
+    stops.fill(min(max(stop, stops[1]), stops[0]))
+    return
+  }
+
   middle = (low + high) / 2.0
   split = count_before(segment, vertices, stops, middle)
 
