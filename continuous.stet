@@ -196,7 +196,9 @@ fn narrow_bracket(scene: Scene, at_ends: F64, goal: F64) -> Bracket {
 fn first_bracket(scene: Scene, at_ends: F64, goal: F64) -> Bracket {
   claim is_ruled_out(scene, at_ends, result.low)
 
-  stray = gap_at_stray_point(scene)
+  // On paths with no stray point, a few doublings get as far as the guess does.
+  guess = gap_at_stray_point(scene)
+  stray = if guess > 8.0 * max(at_ends, goal) { guess } else { 0.0 }
   var low = max(at_ends - scene.padding(), 0.0), leash = at_ends
   for _ in 0..max_tries {
     if reach.explore(scene, leash) is some(reached) {

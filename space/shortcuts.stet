@@ -49,7 +49,7 @@ fn bypass(scene: Scene, leash: F64, edit way: [Waypoint], earliest: Size, taut: 
   while from > earliest {
     decreases from
 
-    from = max(from - 4 - 3 * (taut - from), earliest)
+    from = max(taut - 8 - 16 * (taut - from), earliest)
     reached = reach.explore_until(scene, leash, from, way[from].dog, row => {
       back_at = way[row.vertex]
       row.vertex > taut and back_at.tension is :slack and row.has(back_at.dog)
