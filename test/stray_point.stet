@@ -29,6 +29,9 @@ fn measure(name: Str, recording: [Point], road: [Point]) {
   leash = in_seconds("{name}: distance", () => frechet.distance(recording, road, 100.0).high)
   _ = in_seconds("{name}: swapped", () => frechet.within(road, recording, leash)?.leash())
   _ = in_seconds("{name}: part", () => frechet.part_within(recording, road, leash)?.pairing.leash())
+  _ = in_seconds("{name}: swapped part", () => {
+    frechet.part_within(road, recording, leash)?.pairing.leash()
+  })
 }
 
 fn main() {
