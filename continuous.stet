@@ -169,8 +169,8 @@ fn squared_gap_at_longest(path: [Vector], other: [Vector]) -> F64 {
 // The distance is at least `low`, and the search got through with the leash `enough`.
 data Bracket { low: F64, enough: F64, reached: Reach }
 
-// Returns a leash that's within the precision of the distance, but on which every gap is plainly
-// narrower than it, even after a search has added its padding.
+// Returns a leash that's within the precision of the distance, but still too short once a search
+// has added its padding.
 fn Bracket.too_short(self, scene: Scene) -> F64 { @low - 2.0 * scene.padding() }
 
 // Halves the first bracket until it's no wider than the goal.

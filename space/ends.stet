@@ -1,8 +1,8 @@
 // Keeps a part's start and end from taking up the whole leash.
 //
 // If a recording ends by turning back, the nearest end that fits is at the very limit of the leash.
-// It's then as taut there as at the real bottleneck. Moving that end by less than the rounding
-// breaks the tie.
+// It's then as taut there as at the real bottleneck. The end for a leash that's shorter by less
+// than the rounding breaks the tie.
 
 import ./scene { Scene, Vector }
 import ./segment { Place, point_at, segment_at, segment_count }
