@@ -13,12 +13,14 @@ None.
 7. The part that I'm told is the part that's paired: the pairing covers all of it and all of my recording.
 8. With no margin, or a margin of 0, nothing moves. A margin never changes whether my leash is accepted.
 9. A margin only widens the part, and only to the route's own first or last point.
+10. When I ask for a distance, the spot that I'm shown is a real bottleneck, to within my precision. If one place needs a longer leash than all the others, by more than the precision, the spot is there. Among places that are closer than that, any will do.
 
 ## Other rules that a user would notice
 - A path may be a single point, and may repeat points.
 - An infinite leash or precision is allowed.
 - If several pairs share the widest gap, the tautest is the first of them.
-- Away from its tautest spot, a pairing is kept slack by local choices. It isn't always the closest possible there, and swapping the two paths may change it.
+- Where the paths run together, a pairing is kept slack by local choices. It isn't always the closest possible there, and swapping the two paths may change it. After a long forced wait on a road that crosses itself, the walkers may be slow to find each other again.
+- One bad fix leaves a call along segments taking seconds at most. A stop that repeats one point costs the vertex-only calls no time that a user would notice.
 - A path that's compared with itself is paired point by point, in every mode and whatever the leash: pair k has both walkers at index k, even where points repeat. Both of its bounds are 0.
 - The vertex-only verdicts return the best pairing, and not just one that fits.
 - A position's fraction is less than 1, so the end of a segment is given as the next vertex. No pair is listed twice.
@@ -29,6 +31,7 @@ None.
 - Positions count in the whole route's points. With floats, the start and end are also given as lengths along the route, which are infinite if they're too large for a float.
 - The candidates are the parts that fit the given leash, for a verdict along segments, and otherwise those that fit the returned pairing's leash. The end is the one nearest to the recording's last point, and the earliest on a tie. Of the candidates with that end, the start is the one nearest to the recording's first point, and the latest on a tie.
 - With floats, fitting and nearness are judged up to rounding.
+- If the nearest start or end that fits would be just as taut as the real bottleneck, `part_distance` gives the one for a leash that's shorter by less than the rounding, so that the spot stays at the bottleneck.
 - A recording that equals the route gets the whole route, whatever the rule for ends and starts would choose.
 - A recording that follows a long route is matched in seconds, wherever on the route it lies.
 
@@ -48,7 +51,7 @@ None.
 - The pairing from a verdict along segments only fits the leash, so its tautest spot needn't be the real bottleneck.
 - Rounding covers a pair's `gap`, and not a position's `point`, which is rounded like any float of its size.
 - A call has no time limit. README.md names the slow shapes.
-- A part of a route with hundreds of laps may be slow.
+- A part of a route with hundreds of laps may be slow. So may a stop with jitter, a mowing pattern against a third of itself as whole paths, and a fix that's far off in the vertex-only modes.
 - Near ties count as ties. Two distances that differ only by how floats round are a tie, so laps of the same points tie, and so do the way out and the way back.
 - A leash that's as wide as a loop of the route may get a much shorter part.
 - A start or end that's within the margin stays if the wider part doesn't fit the leash. If only one can move, the start does.
