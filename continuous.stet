@@ -300,10 +300,7 @@ fn eased(
   })
 
   dog_segments = shortcuts.reroute(scene, too_short, moments) else return found
-  prove dog_start(found).lies_on(dog) and dog_end(found).lies_on(dog) by {
-    unfold found.pairs[0].is_measured(person, dog)
-    unfold latest(found.pairs).is_measured(person, dog)
-  }
+  prove dog_start(found).lies_on(dog) and dog_end(found).lies_on(dog)
 
   (start, end) = (place_of(dog, dog_start(found)), place_of(dog, dog_end(found)))
   walk(person, dog, scene, start, end, route.checked(scene, dog_segments, end))

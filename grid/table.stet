@@ -93,6 +93,7 @@ fn Row.next(self, person: [GridPoint], dog: [GridPoint], cap: Cap) -> Row {
 
   // A point that's repeated has the same row again, so a long stop costs no time or memory.
   if @index >= 0 and person_at == person[@index] {
+    // This is shown a column at a time.
     proof repeats_row(person, dog, @index + 1, dog.size - 1)
     return Row { ..self, index: @index + 1 }
   }
