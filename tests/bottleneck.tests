@@ -27,7 +27,7 @@ fn swapped(pair: frechet.Pair) -> frechet.Pair {
 
 // Returns the pairings for the whole paths, for a part, and for the whole paths when they're
 // swapped. That one is swapped back, so the recording is the person in all three.
-fn pairings(recording: [Point], route: [Point], precision: F64) -> List<Pairing> {
+pub fn pairings(recording: [Point], route: [Point], precision: F64) -> List<Pairing> {
   whole = frechet.distance(recording, route, precision).pairing
   part = frechet.part_distance(recording, route, precision).part
   other = frechet.distance(route, recording, precision).pairing
@@ -116,7 +116,7 @@ fn road_and_route(edit rng: random.Rng) -> (List<Point>, List<Point>) {
 }
 
 // Each point is moved by up to `noise` along each axis.
-fn noisy(edit rng: random.Rng, points: [Point], noise: F64) -> List<Point> {
+pub fn noisy(edit rng: random.Rng, points: [Point], noise: F64) -> List<Point> {
   points.map(point => Point {
     x: point.x + noise * (2.0 * rng.float() - 1.0),
     y: point.y + noise * (2.0 * rng.float() - 1.0),

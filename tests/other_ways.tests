@@ -1,6 +1,9 @@
 // The spot stays at the bottleneck when another way of walking, or another part, is nearly as good.
 
 import frechet { Point, Position }
+import random
+import ./bottleneck { noisy, pairings }
+import ./distance { sampled }
 import ./helpers { along_x, expect_sound, expect_sound_part, path, plain_gap }
 import ./part_leash { lies_along }
 
@@ -67,4 +70,38 @@ test "if two parts tie, the rules choose, and the spot is a bottleneck of either
   found = frechet.part_distance(recording, three_legs, each(1.0, 0.01)).part
   expect lies_along(found, 0.0, 60.0)
   expect recording[1..4].any(point => is_by(found.pairing.tautest.person, point))
+}
+
+// A route in the plane that wanders, goes round laps, goes out and back, or has a spur at each end.
+fn tangled_route(edit rng: random.Rng) -> List<Point> {
+  corners = List.filled_by(rng.between(2, 4), _ => {
+    Point { x: 60.0 * rng.float(), y: 60.0 * rng.float() }
+  })
+
+  (first, last) = (corners.first_items(1), corners.last_items(1))
+  match rng.below(4) {
+    0 => corners + noisy(edit rng, corners, 20.0)
+    1 => corners + corners + first
+    2 => corners + corners.reversed() + corners
+    else => first + noisy(edit rng, first, 40.0) + corners + noisy(edit rng, last, 40.0) + last
+  }
+}
+
+// The recording is within 3 of its route, but for a detour that goes straight up and down again. So
+// every way needs the detour's height at its top, and the best way needs no more. The place is as
+// wide as the precision.
+test "on any tangled route, the spot is at the recording's one detour" (seed: u32) {
+  var rng = random.new(seed)
+  route = sampled(tangled_route(edit rng), [1, 1, 2, 6][rng.below(4)])
+  beside = noisy(edit rng, route, [0.0, 2.0][rng.below(2)])
+  for _ in 0..5 {
+    (at, height) = (rng.below(route.size), 15.0 + 25.0 * rng.float())
+    detour = [beside[at], Point { ..route[at], z: height }, beside[at]]
+    recording = beside[..at] + sampled(detour, [1, 1, 8][rng.below(3)]) + beside[at + 1..]
+    for precision in [height - 3.0, 10.0, 1.0, 0.01] {
+      for pairing in pairings(recording, route, precision) {
+        expect pairing.tautest.person.point.z >= height - precision
+      }
+    }
+  }
 }
