@@ -13,13 +13,12 @@ None.
 7. The part that I'm told is the part that's paired: the pairing covers all of it and all of my recording.
 8. With no margin, or a margin of 0, nothing moves. A margin never changes whether my leash is accepted.
 9. A margin only widens the part, and only to the route's own first or last point.
-10. When I ask for a distance, the spot that I'm shown is a real bottleneck, to within my precision. If one place needs a longer leash than all the others, by more than the precision, the spot is there. Among places that are closer than that, any will do.
+10. When I ask for a distance, the spot that I'm shown is a real bottleneck, to within my precision. If every way of walking, on every part, needs the whole distance at one place, and the best way is slacker everywhere else by more than the precision, the spot is there. That holds even if another way or part comes within the precision of the best. Among places that are closer than that, any will do.
 
 ## Other rules that a user would notice
 - A path may be a single point, and may repeat points.
 - An infinite leash or precision is allowed.
 - If several pairs share the widest gap, the tautest is the first of them.
-- Where the paths run together, a pairing is kept slack by local choices. It isn't always the closest possible there, and swapping the two paths may change it. After a long forced wait on a road that crosses itself, the walkers may be slow to find each other again.
 - One bad fix leaves a call along segments taking seconds at most. A stop that repeats one point costs the vertex-only calls no time that a user would notice.
 - A path that's compared with itself is paired point by point, in every mode and whatever the leash: pair k has both walkers at index k, even where points repeat. Both of its bounds are 0.
 - The vertex-only verdicts return the best pairing, and not just one that fits.
@@ -31,7 +30,6 @@ None.
 - Positions count in the whole route's points. With floats, the start and end are also given as lengths along the route, which are infinite if they're too large for a float.
 - The candidates are the parts that fit the given leash, for a verdict along segments, and otherwise those that fit the returned pairing's leash. The end is the one nearest to the recording's last point, and the earliest on a tie. Of the candidates with that end, the start is the one nearest to the recording's first point, and the latest on a tie.
 - With floats, fitting and nearness are judged up to rounding.
-- If the nearest start or end that fits would be just as taut as the real bottleneck, `part_distance` gives the one for a leash that's shorter by less than the rounding, so that the spot stays at the bottleneck.
 - A recording that equals the route gets the whole route, whatever the rule for ends and starts would choose.
 - A recording that follows a long route is matched in seconds, wherever on the route it lies.
 
@@ -57,3 +55,8 @@ None.
 - A start or end that's within the margin stays if the wider part doesn't fit the leash. If only one can move, the start does.
 - A program that matches every case of `InputError` may need an arm for `bad_margin`.
 - A recording did the whole route if the two whole paths fit the leash. So it may miss whatever lies within the leash.
+- If two ways or parts tie up to rounding, the spot may be a bottleneck of either, and the rules for choosing a part stand.
+- Where the leash is nearly as taut in two places, a distance may take about as long as at the finest precision.
+- A part's start or end may move by the rounding, to keep the spot at the bottleneck. If the nearest one that fits would be just as taut, `part_distance` gives the one for a leash that's shorter by less than the rounding.
+- A pairing is kept slack by local choices, and may stay loose where a road crosses itself. It isn't always the closest possible, and swapping the two paths may change it.
+- A path that wanders over one small area may be slow.

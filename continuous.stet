@@ -94,8 +94,9 @@ pub fn bounds(person: [Point], dog: [Point], scene: Scene, precision: F64) -> Bo
   // The rest of the precision is for the padding of the search, and of the upper bound.
   goal = precision - scene.rounding() / 2.0
   bracket = narrow_bracket(scene, gap_at_ends(person, dog), goal)
-  found = walk_whole(person, dog, scene, bracket.reached)
-  pairing = eased(person, dog, scene, bracket.too_short(scene), found)
+  found = walk_eased_whole(person, dog, scene, bracket)
+  pairing = with_sure_spot(person, dog, scene, bracket, precision, found)
+    else walk_eased_whole(person, dog, scene, bracket.finest(scene))
   Bounds { low: bracket.low, high: pairing.leash() + scene.padding(), pairing }
 }
 
@@ -114,10 +115,12 @@ pub fn part_bounds(person: [Point], dog: [Point], scene: Scene, precision: F64) 
   // Choosing the part pads the leash once more.
   goal = precision - 0.75 * scene.rounding()
   bracket = narrow_bracket(scene, gap_to_reach_ends(scene), goal)
-  found = walk_part(person, dog, scene, bracket.enough, bracket.reached)
-  var pairing = eased(person, dog, scene, bracket.too_short(scene), found)
-  if may_be_held_by_an_end(pairing, bracket.too_short(scene)) {
-    pairing = walk_loosened_part(person, dog, scene)
+  too_short = bracket.too_short(scene)
+  chosen = walk_part(person, dog, scene, bracket.enough, bracket.reached)
+  found = eased(person, dog, scene, too_short, chosen)
+  pairing = match take with_sure_spot(person, dog, scene, bracket, precision, found) {
+    some(sure) if not may_be_held_by_an_end(sure, too_short) => sure
+    else => walk_loosened_part(person, dog, scene, bracket.finest(scene))
   }
 
   Bounds { low: bracket.low, high: pairing.leash() + scene.padding(), pairing }
@@ -173,11 +176,19 @@ data Bracket { low: F64, enough: F64, reached: Reach }
 // has added its padding.
 fn Bracket.too_short(self, scene: Scene) -> F64 { @low - 2.0 * scene.padding() }
 
-// Halves the first bracket until it's no wider than the goal.
+// Returns a bracket that's narrower than the rounding, so only the best ways get through.
+fn Bracket.finest(self, scene: Scene) -> Bracket { halved(scene, self, scene.padding() / 4.0) }
+
 fn narrow_bracket(scene: Scene, at_ends: F64, goal: F64) -> Bracket {
   claim is_ruled_out(scene, at_ends, result.low)
 
-  var bracket = first_bracket(scene, at_ends, goal)
+  halved(scene, first_bracket(scene, at_ends, goal), goal)
+}
+
+// Halves a bracket until it's no wider than the goal.
+fn halved(scene: Scene, take bracket: Bracket, goal: F64) -> Bracket {
+  claim identical(result.low, (old bracket).low) or is_blocked(scene, result.low)
+
   for _ in 0..max_tries {
     if bracket.enough - bracket.low <= goal { break }
     leash = bracket.low + (bracket.enough - bracket.low) / 2.0
@@ -234,6 +245,14 @@ fn walk_whole(person: [Point], dog: [Point], scene: Scene, reached: Reach) -> Pa
   walk(person, dog, scene, beginning, end, route.trace(scene, reached, end))
 }
 
+fn walk_eased_whole(person: [Point], dog: [Point], scene: Scene, bracket: Bracket) -> Pairing {
+  proved require scene.has_sizes(person.size, dog.size)
+  claim result.is_sound(person, dog)
+
+  found = walk_whole(person, dog, scene, bracket.reached)
+  eased(person, dog, scene, bracket.too_short(scene), found)
+}
+
 fn walk_part(person: [Point], dog: [Point], scene: Scene, leash: F64, reached: Reach) -> Pairing {
   proved require scene.has_sizes(person.size, dog.size)
   claim result.is_sound_for_part(person, dog)
@@ -250,13 +269,12 @@ fn may_be_held_by_an_end(found: Pairing, too_short: F64) -> Bool {
   is_waiting and found.pairs.any(pair => pair.gap > too_short and pair.dog != spot.dog)
 }
 
-// Chooses the part for the distance itself, and then takes the strain off its start and end. They
+// Chooses the part for the finest bracket, and then takes the strain off its start and end. They
 // move by so little that they're still the rules' choice, up to rounding.
-fn walk_loosened_part(person: [Point], dog: [Point], scene: Scene) -> Pairing {
+fn walk_loosened_part(person: [Point], dog: [Point], scene: Scene, bracket: Bracket) -> Pairing {
   proved require scene.has_sizes(person.size, dog.size)
   claim result.is_sound_for_part(person, dog)
 
-  bracket = narrow_bracket(scene, gap_to_reach_ends(scene), scene.padding() / 4.0)
   too_short = bracket.too_short(scene)
   chosen = choice.choose(scene, bracket.enough, bracket.reached)
   tight = walk(person, dog, scene, chosen.start, chosen.end, chosen.dog_segments)
@@ -276,6 +294,41 @@ fn passed(scene: Scene, found: Pairing, dog: Position) -> List<Vector> {
   waiting.map(pair => scene.person[pair.person.vertex])
 }
 
+// Takes an eased pairing, and returns none if a better way of walking may have its spot elsewhere.
+//
+// A bottleneck that every way has to pass is taut in this one too. So the spot is sure if nothing
+// else is taut, or if this is a best way.
+fn with_sure_spot(
+  person: [Point],
+  dog: [Point],
+  scene: Scene,
+  bracket: Bracket,
+  precision: F64,
+  take found: Pairing,
+) -> Pairing? {
+  proved require scene.has_sizes(person.size, dog.size), found.is_sound_for_part(person, dog)
+  claim if result is some(sure) {
+    sure.is_sound_for_part(person, dog)
+      and dog_start(sure).is_same(dog_start(old found))
+      and dog_end(sure).is_same(dog_end(old found))
+  }
+
+  // On a leash that's no longer than the precision, no place can stand out by more than that.
+  if found.leash() <= precision { return found }
+
+  is_best = found.leash() - bracket.low <= scene.rounding()
+  if is_best or not has_several_taut(found, bracket.too_short(scene)) { return found }
+
+  shorter = found.leash() - 3.0 * scene.padding()
+  if reach.explore(scene, shorter) is not none { return none }
+
+  eased(person, dog, scene, shorter - 2.0 * scene.padding(), found)
+}
+
+fn has_several_taut(found: Pairing, too_short: F64) -> Bool {
+  found.pairs.count(pair => pair.gap > too_short) > 1
+}
+
 // Returns a pairing with the same start and end that's tautest at a real bottleneck, which is a
 // place that the leash `too_short` has no way around.
 fn eased(
@@ -291,7 +344,7 @@ fn eased(
   claim dog_end(result).is_same(dog_end(old found))
 
   // Some place needs more than that leash, so if only one has more, it's that one.
-  if too_short <= 0.0 or found.pairs.count(pair => pair.gap > too_short) < 2 { return found }
+  if too_short <= 0.0 or not has_several_taut(found, too_short) { return found }
 
   moments = found.pairs.map(pair => Moment {
     person: place_of(person, pair.person),
