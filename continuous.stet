@@ -2,7 +2,7 @@
 
 import ./pairing {
   Fraction, Pair, Pairing, Point, Position, are_measured, at_vertex, dog_end, dog_start,
-  goes_forward, on_segment, pair_of, pairing_of,
+  goes_forward, offset, on_segment, pair_of, pairing_of,
 }
 import ./space/choice
 import ./space/ends
@@ -10,7 +10,9 @@ import ./space/map { is_blocked }
 import ./space/reach { Reach }
 import ./space/route
 import ./space/scene { Scene, Vector }
-import ./space/segment { Place, beginning, end_of, segment_at, segment_count, squared_distance_to }
+import ./space/segment {
+  Place, beginning, cut, end_of, segment_at, segment_count, squared_distance_to,
+}
 import ./space/shortcuts { Moment }
 import ./space/stops
 
@@ -319,10 +321,60 @@ fn with_sure_spot(
   is_best = found.leash() - bracket.low <= scene.rounding()
   if is_best or not has_several_taut(found, bracket.too_short(scene)) { return found }
 
-  shorter = found.leash() - 3.0 * scene.padding()
+  // A wide detour has several taut pairs too, but there a small change usually makes a best way.
+  improved = match leash_around_spot(person, dog, scene, bracket, found) {
+    some(leash) => rerouted(person, dog, scene, leash, found)
+    none => found
+  }
+
+  shorter = just_short_of(scene, improved)
   if reach.explore(scene, shorter) is not none { return none }
 
-  eased(person, dog, scene, shorter - 2.0 * scene.padding(), found)
+  eased(person, dog, scene, shorter - 2.0 * scene.padding(), improved)
+}
+
+// Returns a leash that's too short for this pairing, even once a search has added its padding.
+fn just_short_of(scene: Scene, found: Pairing) -> F64 { found.leash() - 3.0 * scene.padding() }
+
+// Returns the leash that the piece of the walk around the spot needs, if it's less than it has.
+fn leash_around_spot(
+  person: [Point],
+  dog: [Point],
+  scene: Scene,
+  bracket: Bracket,
+  found: Pairing,
+) -> F64? {
+  (from, to) = try piece_around_spot(found, bracket.too_short(scene))
+  piece = scene.with_whole_paths(
+    cut(scene.person, place_of(person, from.person), place_of(person, to.person)),
+    cut(scene.dog, place_of(dog, from.dog), place_of(dog, to.dog)),
+  )
+
+  shorter = just_short_of(scene, found)
+  reached = try reach.explore(piece, shorter)
+  Bracket { low: bracket.low, enough: shorter, reached }.finest(piece).enough + scene.padding()
+}
+
+// Returns the nearest slack pair on each side of the spot at which both walkers are a leash's
+// length from it, or none if so much of the walk lies between them that it would save little time.
+fn piece_around_spot(found: Pairing, too_short: F64) -> (Pair, Pair)? {
+  (pairs, spot) = (found.pairs[..], found.tautest)
+  at = pairs.find(spot) else panic("the spot is one of the pairs")
+  first = pairs[..at].find_last_where(pair => is_clear_of(spot, too_short, pair)) else 0
+  steps =
+    pairs[at..].find_where(pair => is_clear_of(spot, too_short, pair)) else pairs.size - 1 - at
+  if at + steps - first > pairs.size / 3 { none } else { (pairs[first], pairs[at + steps]) }
+}
+
+fn is_clear_of(spot: Pair, too_short: F64, pair: Pair) -> Bool {
+  pair.gap <= too_short
+    and apart(pair.person, spot.person) > spot.gap
+    and apart(pair.dog, spot.dog) > spot.gap
+}
+
+fn apart(a: Position, b: Position) -> F64 {
+  step = offset(a.point, b.point)
+  step.x.hypot(step.y).hypot(step.z)
 }
 
 fn has_several_taut(found: Pairing, too_short: F64) -> Bool {
@@ -346,13 +398,29 @@ fn eased(
   // Some place needs more than that leash, so if only one has more, it's that one.
   if too_short <= 0.0 or not has_several_taut(found, too_short) { return found }
 
+  rerouted(person, dog, scene, too_short, found)
+}
+
+// Returns a pairing with the same start and end, which keeps within the leash where there's a way.
+fn rerouted(
+  person: [Point],
+  dog: [Point],
+  scene: Scene,
+  leash: F64,
+  take found: Pairing,
+) -> Pairing {
+  proved require scene.has_sizes(person.size, dog.size), found.is_sound_for_part(person, dog)
+  claim result.is_sound_for_part(person, dog)
+  claim dog_start(result).is_same(dog_start(old found))
+  claim dog_end(result).is_same(dog_end(old found))
+
   moments = found.pairs.map(pair => Moment {
     person: place_of(person, pair.person),
     dog: place_of(dog, pair.dog),
     is_tautest: pair == found.tautest,
   })
 
-  dog_segments = shortcuts.reroute(scene, too_short, moments) else return found
+  dog_segments = shortcuts.reroute(scene, leash, moments) else return found
   prove dog_start(found).lies_on(dog) and dog_end(found).lies_on(dog)
 
   (start, end) = (place_of(dog, dog_start(found)), place_of(dog, dog_end(found)))

@@ -1,3 +1,5 @@
+import random
+import ./tests/bottleneck { noisy, road_and_route }
 import ./tests/helpers { along_x, expect_sound_part }
 import ./route_part { part_of }
 
@@ -7,4 +9,33 @@ test "the dog keeps between its start and its end" {
   pairing = walk(person, dog, Scene(person, dog), start, end, [0, 0, 1, 1])
   expect_sound_part(person, dog, part_of(dog, pairing))
   expect pairing.pairs.map(pair => pair.dog.point.x) == [2.0, 2.0, 4.0, 8.0, 12.0, 12.0]
+}
+
+// Otherwise the call would be right, but would take as long as at the finest precision.
+test "one wide detour doesn't leave the spot in doubt" {
+  var rng = random.new(each(0..40))
+  (road, route) = road_and_route(edit rng)
+  var recording = noisy(edit rng, road, 2.0)
+  (top, width) = (rng.between(100, 900), rng.between(10, 60))
+  for k in -width..=width {
+    recording[top + k].z = 43.0 * (1.0 - F64(k * k) / F64(width * width))
+  }
+
+  (person, dog) = each((recording, route), (route, recording))
+  scene = if each(true, false) { Scene(person, dog) } else { Scene(person, dog).for_any_part() }
+  for precision in [10.0, 1.0] {
+    bracket = narrow_bracket(scene, 0.0, precision)
+    walked = if scene.scope is :whole_path {
+      walk_whole(person, dog, scene, bracket.reached)
+    } else {
+      walk_part(person, dog, scene, bracket.enough, bracket.reached)
+    }
+
+    found = eased(person, dog, scene, bracket.too_short(scene), walked)
+    sure = with_sure_spot(person, dog, scene, bracket, precision, found) else panic("it's in doubt")
+    expect_sound_part(person, dog, part_of(dog, sure))
+    if has_several_taut(found, bracket.too_short(scene)) {
+      expect reach.explore(scene, sure.leash() - 2.0 * scene.rounding()) is none
+    }
+  }
 }

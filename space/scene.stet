@@ -62,6 +62,12 @@ pub fn Scene.reversed(self, dog_size: Size) -> Scene {
 
 pub fn Scene.with_person(self, take person: List<Vector>) -> Scene { Scene { ..self, person } }
 
+// Returns a scene for all of two other paths, with the same units and rounding.
+pub fn Scene.with_whole_paths(self, take person: List<Vector>, take dog: List<Vector>) -> Scene {
+  dog_boxes = Boxes(dog)
+  Scene { person, dog, dog_boxes, extent: @extent, exponent: @exponent }
+}
+
 pub spec fn Scene.has_sizes(self, person_size: Int, dog_size: Int) -> Bool {
   @person.size == person_size and @dog.size == dog_size
 }

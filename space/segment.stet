@@ -33,6 +33,11 @@ pub fn point_at(path: [Vector], place: Place) -> Vector {
   run.start + (run.end - run.start) * place.fraction
 }
 
+// Returns the piece of a path that leads from one place to a later one.
+pub fn cut(path: [Vector], from: Place, to: Place) -> List<Vector> {
+  [point_at(path, from)] + path[from.segment + 1..to.segment + 1] + [point_at(path, to)]
+}
+
 pub fn Segment.squared_length(self) -> F64 { (@end - @start).length_squared() }
 
 // Returns the fraction at which the segment comes closest to a point.

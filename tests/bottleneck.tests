@@ -103,7 +103,7 @@ test "no other way of walking gets around the spot" (seed: u32) {
 
 // Returns a road that's 1,000 long, with a point every meter or so, and a route that has all or
 // just some of those points.
-fn road_and_route(edit rng: random.Rng) -> (List<Point>, List<Point>) {
+pub fn road_and_route(edit rng: random.Rng) -> (List<Point>, List<Point>) {
   (bend, stride) = [(0.0, 1), (0.0, 999), (0.01, 1), (0.03, 3), (0.01, 27)][rng.below(5)]
   var x = 0.0, y = 0.0, heading = 0.0
   road = List.filled_by(1000, _ => {
