@@ -179,7 +179,12 @@ data Bracket { low: F64, enough: F64, reached: Reach }
 fn Bracket.too_short(self, scene: Scene) -> F64 { @low - 2.0 * scene.padding() }
 
 // Returns a bracket that's narrower than the rounding, so only the best ways get through.
-fn Bracket.finest(self, scene: Scene) -> Bracket { halved(scene, self, scene.padding() / 4.0) }
+fn Bracket.finest(self, scene: Scene) -> Bracket {
+  goal = scene.padding() / 4.0
+
+  // A coarse precision can leave `enough` far too long, or infinite, so that starts from below.
+  if @enough > 2.0 * @low { narrow_bracket(scene, @low, goal) } else { halved(scene, self, goal) }
+}
 
 fn narrow_bracket(scene: Scene, at_ends: F64, goal: F64) -> Bracket {
   claim is_ruled_out(scene, at_ends, result.low)

@@ -87,6 +87,25 @@ test "on any precision, an end that's loosened is still the best choice" {
   expect_no_better_cut(recording, route, found.pairing.leash() - 1e-12, found)
 }
 
+test "so is the end when the start is loosened, and the leash is then the least" {
+  recording = [
+    Point { x: 1.0, y: 1.0, z: 1.0 },
+    Point { x: 0.0, y: 0.0 },
+    Point { x: 5.0, y: 2.0, z: 1.0 },
+    Point { x: 4.0, y: 1.0 },
+    Point { x: 3.0, y: 2.0, z: 1.0 },
+  ]
+
+  route = [
+    Point { x: 1.0, y: 3.0, z: 1.0 },
+    Point { x: 5.0, y: 1.0, z: 1.0 },
+    Point { x: 3.0, y: 4.0 },
+  ]
+  found = checked_part(recording, route, each(100.0, 1e300, F64.infinity()))
+  expect_no_better_cut(recording, route, found.pairing.leash() - 1e-12, found)
+  expect found.pairing.leash().is_near((10.8).sqrt(), 1e-12)
+}
+
 test "longer paths get true bounds" (seed: u32) {
   var rng = random.new(seed)
   _ = finest_part(drifting_path(edit rng, 12), drifting_path(edit rng, 40))
