@@ -1,6 +1,5 @@
 import random
-import ./tests/bottleneck { noisy, road_and_route }
-import ./tests/helpers { along_x, expect_sound_part }
+import ./tests/helpers { along_x, expect_sound_part, noisy, road_and_route }
 import ./route_part { part_of }
 
 test "the dog keeps between its start and its end" {

@@ -3,11 +3,10 @@
 import frechet { Pairing, Point }
 import random
 import ./helpers {
-  drifting_path, expect_sound, expect_sound_part, lattice_path, path, place, plain_gap,
-  slanted_paths,
+  cut, drifting_path, expect_sound_part, lattice_path, noisy, pairings, path, place, plain_gap,
+  road_and_route, slanted_paths,
 }
 import ./model { leash_works }
-import ./part_leash { cut }
 
 const line: List<Point> = List.filled_by(1000, k => Point { x: F64(k), y: 0.0 })
 
@@ -19,26 +18,6 @@ fn changed(points: [Point], index: Size, x: F64, y: F64) -> List<Point> {
   var edited = copy points
   edited[index] = Point { x, y }
   edited
-}
-
-fn swapped(pair: frechet.Pair) -> frechet.Pair {
-  frechet.Pair { ..pair, person: pair.dog, dog: pair.person }
-}
-
-// Returns the pairings for the whole paths, for a part, and for the whole paths when they're
-// swapped. That one is swapped back, so the recording is the person in all three.
-pub fn pairings(recording: [Point], route: [Point], precision: F64) -> List<Pairing> {
-  whole = frechet.distance(recording, route, precision).pairing
-  part = frechet.part_distance(recording, route, precision).part
-  other = frechet.distance(route, recording, precision).pairing
-  expect_sound(recording, route, whole)
-  expect_sound_part(recording, route, part)
-  expect_sound(route, recording, other)
-  [
-    whole,
-    part.pairing,
-    Pairing { pairs: other.pairs.map(swapped), tautest: swapped(other.tautest) },
-  ]
 }
 
 test "a noisy walk is tautest at its detour, and slack away from it" {
@@ -99,28 +78,6 @@ test "no other way of walking gets around the spot" (seed: u32) {
   for precision in [0.000_001, 0.3, 1.0] {
     for pairing in pairings(a, dog, precision) { expect_no_way_around(a, dog, pairing, precision) }
   }
-}
-
-// Returns a road that's 1,000 long, with a point every meter or so, and a route that has all or
-// just some of those points.
-pub fn road_and_route(edit rng: random.Rng) -> (List<Point>, List<Point>) {
-  (bend, stride) = [(0.0, 1), (0.0, 999), (0.01, 1), (0.03, 3), (0.01, 27)][rng.below(5)]
-  var x = 0.0, y = 0.0, heading = 0.0
-  road = List.filled_by(1000, _ => {
-    heading += bend * rng.normal()
-    (x, y) = (x + heading.cos(), y + heading.sin())
-    Point { x, y }
-  })
-
-  (road, List.filled_by(999 / stride + 1, k => road[k * stride]))
-}
-
-// Each point is moved by up to `noise` along each axis.
-pub fn noisy(edit rng: random.Rng, points: [Point], noise: F64) -> List<Point> {
-  points.map(point => Point {
-    x: point.x + noise * (2.0 * rng.float() - 1.0),
-    y: point.y + noise * (2.0 * rng.float() - 1.0),
-  })
 }
 
 fn any_precision(edit rng: random.Rng) -> F64 { [2.0, 0.01, 0.000_001][rng.below(3)] }

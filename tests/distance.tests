@@ -1,7 +1,7 @@
 import frechet { Bounds, Point }
 import random
 import ./helpers {
-  along_x, awkward_paths, drifting_path, expect_sound, lattice_path, path, slanted_paths,
+  along_x, awkward_paths, drifting_path, expect_sound, lattice_path, path, sampled, slanted_paths,
 }
 import ./model { leash_works }
 
@@ -91,24 +91,6 @@ test "a very short segment still counts, and doesn't overflow" {
       _ = finest_bounds(other, tiny)
     }
   }
-}
-
-// Cuts each segment into equal pieces.
-pub fn sampled(points: [Point], pieces: Int) -> List<Point> {
-  var samples: List<Point> = [points[0]]
-  for k in 1..points.size {
-    (a, b) = (points[k - 1], points[k])
-    for piece in 1..=pieces {
-      t = F64(piece) / F64(pieces)
-      samples.push(Point {
-        x: a.x + (b.x - a.x) * t,
-        y: a.y + (b.y - a.y) * t,
-        z: a.z + (b.z - a.z) * t,
-      })
-    }
-  }
-
-  samples
 }
 
 // Vertex-only mode is proved against the definition, and knows nothing of cells or turns.

@@ -1,6 +1,6 @@
 import frechet { GridPair, GridPart, GridPoint }
 import random
-import ./grid { hops, path, plain_distance, plain_gap, wander, with_stops }
+import ./grid_helpers { hops, path, plain_distance, plain_gap, wander, with_stops }
 
 // Measures every part, and ranks them in the ticket's words. Returns the squared distance, the
 // start and the end.

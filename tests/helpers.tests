@@ -1,10 +1,55 @@
-import frechet { Pairing, Part, Point, Position }
+// What several files of tests share: ways to make paths, and checks on the answers. The geometry
+// here is the tests' own, so that a slip in the package's can't hide itself.
+
+import frechet { GridPoint, Pairing, Part, Point, Position }
 import math { tau }
 import random
+import ./model { leash_works }
 
 pub fn path(points: [(F64, F64)]) -> List<Point> { points.map(((x, y)) => Point { x, y }) }
 
 pub fn along_x(xs: [F64]) -> List<Point> { xs.map(x => Point { x, y: 0.0 }) }
+
+pub fn on_grid(points: [Point]) -> List<GridPoint> {
+  points.map(point => GridPoint { x: whole(point.x), y: whole(point.y), z: whole(point.z) })
+}
+
+fn whole(n: F64) -> Int { n.to_int() else panic("it's on the lattice") }
+
+// Moves a path far from the origin and scales it, without any rounding.
+pub fn moved(points: [Point], exponent: Int) -> List<Point> {
+  points.map(point => Point {
+    x: point.x.ldexp(exponent),
+    y: (point.y + 1e9).ldexp(exponent),
+    z: point.z.ldexp(exponent),
+  })
+}
+
+// Cuts each segment into equal pieces.
+pub fn sampled(points: [Point], pieces: Int) -> List<Point> {
+  var samples: List<Point> = [points[0]]
+  for k in 1..points.size {
+    (a, b) = (points[k - 1], points[k])
+    for piece in 1..=pieces {
+      t = F64(piece) / F64(pieces)
+      samples.push(Point {
+        x: a.x + (b.x - a.x) * t,
+        y: a.y + (b.y - a.y) * t,
+        z: a.z + (b.z - a.z) * t,
+      })
+    }
+  }
+
+  samples
+}
+
+// Each point is moved by up to `noise` along each axis.
+pub fn noisy(edit rng: random.Rng, points: [Point], noise: F64) -> List<Point> {
+  points.map(point => Point {
+    x: point.x + noise * (2.0 * rng.float() - 1.0),
+    y: point.y + noise * (2.0 * rng.float() - 1.0),
+  })
+}
 
 // A path on a small lattice, where ties, repeated points and straight runs are common.
 pub fn lattice_path(edit rng: random.Rng, max_size: Int) -> List<Point> {
@@ -65,6 +110,28 @@ fn turned(point: Point, yaw: F64, pitch: F64) -> Point {
     y: point.x * yaw.sin() + point.y * yaw.cos(),
     z: ahead * pitch.sin() + point.z * pitch.cos(),
   }
+}
+
+pub fn slanted_or_awkward_paths(edit rng: random.Rng, max_size: Int) -> (List<Point>, List<Point>) {
+  if rng.chance(0.5) {
+    slanted_paths(edit rng, max_size)
+  } else {
+    awkward_paths(edit rng, max_size)
+  }
+}
+
+// Returns a road that's 1,000 long, with a point every meter or so, and a route that has all or
+// just some of those points.
+pub fn road_and_route(edit rng: random.Rng) -> (List<Point>, List<Point>) {
+  (bend, stride) = [(0.0, 1), (0.0, 999), (0.01, 1), (0.03, 3), (0.01, 27)][rng.below(5)]
+  var x = 0.0, y = 0.0, heading = 0.0
+  road = List.filled_by(1000, _ => {
+    heading += bend * rng.normal()
+    (x, y) = (x + heading.cos(), y + heading.sin())
+    Point { x, y }
+  })
+
+  (road, List.filled_by(999 / stride + 1, k => road[k * stride]))
 }
 
 // Narrows two leashes down to the neighboring floats of which only the second works. If even a
@@ -158,4 +225,76 @@ fn locate(points: [Point], position: Position, origin: Point) -> Point {
     y: from.y - origin.y + (to.y - from.y) * share,
     z: from.z - origin.z + (to.z - from.z) * share,
   }
+}
+
+pub fn lies_along(found: Part, start: F64, end: F64) -> Bool {
+  found.start_along.is_near(start, 0.001) and found.end_along.is_near(end, 0.001)
+}
+
+// A place is a vertex and a fraction.
+fn point_at(route: [Point], place: (Int, F64)) -> Point {
+  (from, to, share) = (route[place.0], route[min(place.0 + 1, route.size - 1)], place.1)
+  Point {
+    x: from.x + (to.x - from.x) * share,
+    y: from.y + (to.y - from.y) * share,
+    z: from.z + (to.z - from.z) * share,
+  }
+}
+
+pub fn cut(route: [Point], start: (Int, F64), end: (Int, F64)) -> List<Point> {
+  [point_at(route, start)] + route[start.0 + 1..end.0 + 1] + [point_at(route, end)]
+}
+
+// Cuts a lattice route by hand at every quarter of a segment, and checks that no such part both
+// fits the leash and comes before the one that was chosen.
+pub fn expect_no_better_cut(recording: [Point], route: [Point], leash: F64, found: Part) {
+  if recording == route { return }
+
+  cuts = List.filled_by(4 * route.size - 3, k => (Int(k / 4), F64(k % 4) / 4.0))
+  (first, last) = (recording[0], recording[recording.size - 1])
+  (start, end) = (place(found.start), place(found.end))
+  for other in cuts {
+    if comes_before(route, last, other, end, tie_goes_to: -1.0) {
+      expect not cuts.any(from => {
+        from <= other and leash_works(recording, cut(route, from, other), leash)
+      })
+    }
+
+    if other <= end and comes_before(route, first, other, start, tie_goes_to: 1.0) {
+      expect not leash_works(recording, cut(route, other, end), leash)
+    }
+  }
+}
+
+// Whether a is nearer to the point than b is, or as near and further in the given direction.
+fn comes_before(
+  route: [Point],
+  point: Point,
+  a: (Int, F64),
+  b: (Int, F64),
+  tie_goes_to: F64,
+) -> Bool {
+  nearer_by = plain_gap(point, point_at(route, b)) - plain_gap(point, point_at(route, a))
+  ahead_by = F64(a.0 - b.0) + a.1 - b.1
+  nearer_by > 1e-12 or (nearer_by > -1e-14 and ahead_by * tie_goes_to > 1e-6)
+}
+
+// Returns the pairings for the whole paths, for a part, and for the whole paths when they're
+// swapped. That one is swapped back, so the recording is the person in all three.
+pub fn pairings(recording: [Point], route: [Point], precision: F64) -> List<Pairing> {
+  whole = frechet.distance(recording, route, precision).pairing
+  part = frechet.part_distance(recording, route, precision).part
+  other = frechet.distance(route, recording, precision).pairing
+  expect_sound(recording, route, whole)
+  expect_sound_part(recording, route, part)
+  expect_sound(route, recording, other)
+  [
+    whole,
+    part.pairing,
+    Pairing { pairs: other.pairs.map(swapped), tautest: swapped(other.tautest) },
+  ]
+}
+
+fn swapped(pair: frechet.Pair) -> frechet.Pair {
+  frechet.Pair { ..pair, person: pair.dog, dog: pair.person }
 }

@@ -1,11 +1,10 @@
 import frechet { Part, Point }
 import random
 import ./helpers {
-  along_x, awkward_paths, expect_sound_part, lattice_path, path, place, plain_gap, slanted_paths,
-  threshold,
+  along_x, cut, expect_sound_part, lattice_path, lies_along, path, place, plain_gap,
+  slanted_or_awkward_paths, threshold,
 }
 import ./model { leash_works }
-import ./part_leash { cut, lies_along }
 
 // Also checks what has to hold for any margin, against the answer without one.
 fn verdict(recording: [Point], route: [Point], leash: F64, margin: F64) -> Part? {
@@ -158,13 +157,9 @@ test "a margin that isn't a length is refused, after everything else" {
 
 expect "{frechet.InputError.bad_margin}" == "the margin has to be a number that's 0 or more"
 
-fn any_scale_or_slant(edit rng: random.Rng) -> (List<Point>, List<Point>) {
-  if rng.chance(0.5) { slanted_paths(edit rng, 6) } else { awkward_paths(edit rng, 6) }
-}
-
 test "any margin only widens the part, and respects the leash, at any scale and slant" (seed: u32) {
   var rng = random.new(seed)
-  (recording, route) = any_scale_or_slant(edit rng)
+  (recording, route) = slanted_or_awkward_paths(edit rng, 6)
   rounding = frechet.rounding(recording, route)
   least = frechet.part_distance(recording, route, rounding).part.pairing.leash()
   whole = frechet.distance(recording, route, rounding).pairing.leash()
@@ -208,7 +203,7 @@ test "a start or end moves just if it's within the margin and the exact model le
 
 test "an endless margin gets the whole route on the shortest float that it fits" (seed: u32) {
   var rng = random.new(seed)
-  (recording, route) = any_scale_or_slant(edit rng)
+  (recording, route) = slanted_or_awkward_paths(edit rng, 6)
   rounding = frechet.rounding(recording, route)
   ceiling = frechet.vertex_distance(recording, route).leash() + rounding
   (short, enough) = threshold(0.0, ceiling, leash => leash_works(recording, route, leash))

@@ -1,9 +1,7 @@
 // Known answers for odd input, such as ties, single points, loops and extreme scales.
 
 import frechet { Point }
-import ./helpers { along_x, path, place }
-import ./part_leash { lies_along }
-import ./vertices { on_grid }
+import ./helpers { along_x, lies_along, on_grid, path, place }
 
 test "the spot on a part doesn't depend on where the paths are, or on their scale" {
   (x, y, scale) =

@@ -2,10 +2,9 @@
 
 import frechet { Point, Position }
 import random
-import ./bottleneck { noisy, pairings }
-import ./distance { sampled }
-import ./helpers { along_x, expect_sound, expect_sound_part, path, plain_gap }
-import ./part_leash { lies_along }
+import ./helpers {
+  along_x, expect_sound, expect_sound_part, lies_along, noisy, pairings, path, plain_gap, sampled,
+}
 
 const three_legs: List<Point> = along_x([0.0, 60.0, 0.0, 60.0])
 

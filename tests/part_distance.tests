@@ -1,12 +1,11 @@
 import frechet { Part, Point }
 import math { tau }
 import random
-import ./distance { sampled }
 import ./helpers {
-  along_x, awkward_paths, drifting_path, expect_sound_part, lattice_path, path, slanted_paths,
+  along_x, awkward_paths, drifting_path, expect_no_better_cut, expect_sound_part, lattice_path,
+  lies_along, path, sampled, slanted_paths,
 }
 import ./model { some_part_works }
-import ./part_leash { expect_no_better_cut, lies_along }
 
 // Checks all that the bounds promise. The model has no rounding, so there's no tolerance.
 fn checked_part(recording: [Point], route: [Point], precision: F64 = 1e-6) -> Part {

@@ -1,10 +1,10 @@
 import frechet { Part, Point }
 import random
 import ./helpers {
-  along_x, awkward_paths, expect_sound_part, lattice_path, path, place, plain_gap, slanted_paths,
-  threshold,
+  along_x, expect_no_better_cut, expect_sound_part, lattice_path, lies_along, path, place,
+  slanted_or_awkward_paths, slanted_paths, threshold,
 }
-import ./model { leash_works, some_part_works }
+import ./model { some_part_works }
 
 // Also checks the part that comes with an accepted leash.
 fn verdict(recording: [Point], route: [Point], leash: F64) -> Part? {
@@ -16,58 +16,6 @@ fn verdict(recording: [Point], route: [Point], leash: F64) -> Part? {
 
 fn part_for(recording: [Point], route: [Point], leash: F64) -> Part {
   verdict(recording, route, leash) else panic("the leash was refused")
-}
-
-pub fn lies_along(found: Part, start: F64, end: F64) -> Bool {
-  found.start_along.is_near(start, 0.001) and found.end_along.is_near(end, 0.001)
-}
-
-// A place is a vertex and a fraction.
-fn point_at(route: [Point], place: (Int, F64)) -> Point {
-  (from, to, share) = (route[place.0], route[min(place.0 + 1, route.size - 1)], place.1)
-  Point {
-    x: from.x + (to.x - from.x) * share,
-    y: from.y + (to.y - from.y) * share,
-    z: from.z + (to.z - from.z) * share,
-  }
-}
-
-pub fn cut(route: [Point], start: (Int, F64), end: (Int, F64)) -> List<Point> {
-  [point_at(route, start)] + route[start.0 + 1..end.0 + 1] + [point_at(route, end)]
-}
-
-// Cuts a lattice route by hand at every quarter of a segment, and checks that no such part both
-// fits the leash and comes before the one that was chosen.
-pub fn expect_no_better_cut(recording: [Point], route: [Point], leash: F64, found: Part) {
-  if recording == route { return }
-
-  cuts = List.filled_by(4 * route.size - 3, k => (Int(k / 4), F64(k % 4) / 4.0))
-  (first, last) = (recording[0], recording[recording.size - 1])
-  (start, end) = (place(found.start), place(found.end))
-  for other in cuts {
-    if comes_before(route, last, other, end, tie_goes_to: -1.0) {
-      expect not cuts.any(from => {
-        from <= other and leash_works(recording, cut(route, from, other), leash)
-      })
-    }
-
-    if other <= end and comes_before(route, first, other, start, tie_goes_to: 1.0) {
-      expect not leash_works(recording, cut(route, other, end), leash)
-    }
-  }
-}
-
-// Whether a is nearer to the point than b is, or as near and further in the given direction.
-fn comes_before(
-  route: [Point],
-  point: Point,
-  a: (Int, F64),
-  b: (Int, F64),
-  tie_goes_to: F64,
-) -> Bool {
-  nearer_by = plain_gap(point, point_at(route, b)) - plain_gap(point, point_at(route, a))
-  ahead_by = F64(a.0 - b.0) + a.1 - b.1
-  nearer_by > 1e-12 or (nearer_by > -1e-14 and ahead_by * tie_goes_to > 1e-6)
 }
 
 test "a generous leash doesn't blur where the recording joined and left" {
@@ -138,12 +86,7 @@ test "the verdict is the exact model's, and no cut by hand is a better choice" (
 
 test "the shortest float that any part fits is accepted, at any scale and slant" (seed: u32) {
   var rng = random.new(seed)
-  (recording, route) = if rng.chance(0.5) {
-    slanted_paths(edit rng, 5)
-  } else {
-    awkward_paths(edit rng, 5)
-  }
-
+  (recording, route) = slanted_or_awkward_paths(edit rng, 5)
   rounding = frechet.rounding(recording, route)
   ceiling = frechet.vertex_distance(recording, route).leash() + rounding
   (short, enough) = threshold(0.0, ceiling, leash => some_part_works(recording, route, leash))

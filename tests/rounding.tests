@@ -3,7 +3,7 @@
 
 import frechet { Point }
 import random
-import ./helpers { awkward_paths, path, slanted_paths, threshold }
+import ./helpers { awkward_paths, path, slanted_or_awkward_paths, threshold }
 import ./model { is_true_gap, leash_works, leash_works_at_vertices }
 
 fn side(coordinates: [F64]) -> F64 {
@@ -47,12 +47,7 @@ test "each gap is the true distance between its positions, well within the round
 // pass the tests of the verdict. This checks that half of its 64 epsilons are left over.
 test "a verdict has room to spare on both sides" (seed: u32) {
   var rng = random.new(seed)
-  (person, dog) = if rng.chance(0.5) {
-    slanted_paths(edit rng, 5)
-  } else {
-    awkward_paths(edit rng, 5)
-  }
-
+  (person, dog) = slanted_or_awkward_paths(edit rng, 5)
   rounding = promised(person, dog)
   spare = rounding * (32.0 * F64.epsilon() / 1e-13)
   ceiling = frechet.vertex_distance(person, dog).leash() + rounding

@@ -1,8 +1,9 @@
 import frechet { Part, Point }
 import random
-import ./helpers { along_x, awkward_paths, expect_sound_part, lattice_path, path, threshold }
+import ./helpers {
+  along_x, awkward_paths, expect_sound_part, lattice_path, moved, on_grid, path, threshold,
+}
 import ./model { leash_works_at_vertices }
-import ./vertices { moved, on_grid }
 
 fn checked_part(recording: [Point], route: [Point]) -> Part {
   found = frechet.vertex_part_distance(recording, route)

@@ -1,22 +1,9 @@
-import frechet { GridPoint, Point }
+import frechet { Point }
 import random
-import ./helpers { awkward_paths, drifting_path, expect_sound, lattice_path, path, threshold }
+import ./helpers {
+  awkward_paths, drifting_path, expect_sound, lattice_path, moved, on_grid, path, threshold,
+}
 import ./model { leash_works_at_vertices }
-
-fn whole(n: F64) -> Int { n.to_int() else panic("it's on the lattice") }
-
-pub fn on_grid(points: [Point]) -> List<GridPoint> {
-  points.map(point => GridPoint { x: whole(point.x), y: whole(point.y), z: whole(point.z) })
-}
-
-// Moves a path far from the origin and scales it, without any rounding.
-pub fn moved(points: [Point], exponent: Int) -> List<Point> {
-  points.map(point => Point {
-    x: point.x.ldexp(exponent),
-    y: (point.y + 1e9).ldexp(exponent),
-    z: point.z.ldexp(exponent),
-  })
-}
 
 // Checks both calls against the model that has no rounding.
 fn expect_least(person: [Point], dog: [Point]) {

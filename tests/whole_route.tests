@@ -2,9 +2,7 @@
 
 import frechet { Point }
 import random
-import ./distance { sampled }
-import ./helpers { lattice_path, path }
-import ./part_leash { lies_along }
+import ./helpers { lattice_path, lies_along, path, sampled }
 
 // This is README.md's function.
 fn did_whole_route(recording: [Point], route: [Point]) -> Bool {
