@@ -2,6 +2,7 @@
 import frechet { Pairing, Point }
 import math { tau }
 import random
+import ../test/road { Road }
 
 data Case { name: Text, person: List<Point>, dog: List<Point> }
 
@@ -9,10 +10,9 @@ data Case { name: Text, person: List<Point>, dog: List<Point> }
 // a detour of this many meters.
 fn recordings(name: Str, size: Size, detour: F64) -> Case {
   var rng = random.new(1), tracks = Case { name, person: [], dog: [] }
-  var x = 0.0, y = 0.0, heading = 0.0
+  var road = Road { bend: 0.02 }
   for k in 0..size {
-    heading += 0.02 * rng.normal()
-    (x, y) = (x + heading.cos(), y + heading.sin())
+    Point { x, y, .. } = road.next_point(edit rng)
     aside = max(detour - F64((k - size / 2).abs()), 0.0)
     tracks.person.push(Point { x: x + rng.normal(), y: y + rng.normal() })
     tracks.dog.push(Point { x: x + rng.normal(), y: y + rng.normal(), z: aside })

@@ -1,16 +1,10 @@
 // Matches recordings of 30,000 points or more to routes of 100,000. Each answer is known, and has
 // to come within the 10 seconds that the ticket allows. They all take well under one.
 import frechet { GridPoint, Part, Point }
+import ./helpers { confirm }
 
 const size = 100_000
-
-fn confirm(what: Str, check: fn() -> Bool fails frechet.InputError) {
-  start = Clock.monotonic()
-  if not check() { panic("wrong answer: {what}") }
-
-  taken = Clock.monotonic() - start
-  if taken > 10s { panic("{what} took {taken}") }
-}
+const limit = 10s
 
 fn is_between(found: Part?, route: [Point], start: Size, end: Size) -> Bool {
   found is some(part)
@@ -24,27 +18,27 @@ fn follow(name: Str, route: [Point], start: Size) {
   end = start + 29_999
   recording = route[start..=end].map(point => Point { ..point, z: 3.0 })
 
-  confirm("{name}: distance", () => {
+  confirm("{name}: distance", limit, () => {
     bounds = frechet.part_distance(recording, route, 1e-6)
     bounds.low <= 3.0 <= bounds.high and is_between(bounds.part, route, start, end)
   })
 
-  confirm("{name}: short leash", () => frechet.part_within(recording, route, 2.99) is none)
-  confirm("{name}: generous leash", () => {
+  confirm("{name}: short leash", limit, () => frechet.part_within(recording, route, 2.99) is none)
+  confirm("{name}: generous leash", limit, () => {
     is_between(frechet.part_within(recording, route, 1000.0), route, start, end)
   })
 
   // On this leash, a route that doubles back has other parts that fit and come first.
-  confirm("{name}: endless leash", () => {
+  confirm("{name}: endless leash", limit, () => {
     frechet.part_within(recording, route, F64.infinity()) is some(found)
       and found.end.point == route[end]
   })
 
-  confirm("{name}: vertices", () => {
+  confirm("{name}: vertices", limit, () => {
     is_between(frechet.vertex_part_distance(recording, route), route, start, end)
   })
 
-  confirm("{name}: integers", () => {
+  confirm("{name}: integers", limit, () => {
     found = frechet.grid_part_distance(in_millimeters(recording), in_millimeters(route))
     (found.start, found.end) == (start, end) and found.pairing.squared_leash() == 9_000_000
   })
@@ -54,22 +48,20 @@ fn follow(name: Str, route: [Point], start: Size) {
 fn reach_ends(route: [Point]) {
   (first, last) = (route[0], route[size - 1])
   recording = route[2..size - 2].map(point => Point { ..point, z: 3.0 })
-  confirm("short margin", () => {
+  confirm("short margin", limit, () => {
     is_between(frechet.part_within(recording, route, 30.0, margin: 5.0), route, 2, size - 3)
   })
 
-  confirm(
-    "margin",
-    () => is_whole(frechet.part_within(recording, route, 30.0, margin: 15.0), route),
-  )
+  confirm("margin", limit, () => {
+    is_whole(frechet.part_within(recording, route, 30.0, margin: 15.0), route)
+  })
 
   // With a spur at each end the person can't wait, so the wider part has to be searched for.
   spurred = spur(first, 40.0) + route + spur(last, 40.0)
   halfway = spur(first, 20.0) + recording + spur(last, 20.0)
-  confirm(
-    "spurs",
-    () => is_whole(frechet.part_within(halfway, spurred, 30.0, margin: 90.0), spurred),
-  )
+  confirm("spurs", limit, () => {
+    is_whole(frechet.part_within(halfway, spurred, 30.0, margin: 90.0), spurred)
+  })
 }
 
 fn spur(from: Point, height: F64) -> List<Point> { [from, Point { ..from, z: height }, from] }

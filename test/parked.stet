@@ -1,21 +1,11 @@
 // A tracker on a short road is parked for 50,000 points. Each vertex-only call has to give its
 // known answer in about a second at most. They all take well under that.
-import frechet { GridPairing, GridPoint, Pairing, Point }
+import frechet { GridPairing, GridPoint, Pairing }
 import random
+import ./helpers { as_floats, confirm }
 
 const stop = 50_000
-
-fn confirm(what: Str, check: fn() -> Bool fails frechet.InputError) {
-  start = Clock.monotonic()
-  if not check() { panic("wrong answer: {what}") }
-
-  taken = Clock.monotonic() - start
-  if taken > 1s { panic("{what} took {taken}") }
-}
-
-fn as_floats(path: [GridPoint]) -> List<Point> {
-  path.map(point => Point { x: F64(point.x), y: F64(point.y) })
-}
+const limit = 1s
 
 fn is_in_step(found: Pairing?, size: Size, leash: Int) -> Bool {
   found is some(pairing)
@@ -36,38 +26,41 @@ fn measure(person: [GridPoint], leash: Int) {
   dog = person.map(point => GridPoint { ..point, y: point.y + leash })
   (a, b, size, squared) = (as_floats(person), as_floats(dog), person.size, leash * leash)
 
-  confirm(
-    "grid_distance",
-    () => is_in_step_on_grid(frechet.grid_distance(person, dog), size, leash),
-  )
-  confirm("grid_within", () => {
+  confirm("grid_distance", limit, () => {
+    is_in_step_on_grid(frechet.grid_distance(person, dog), size, leash)
+  })
+
+  confirm("grid_within", limit, () => {
     is_in_step_on_grid(frechet.grid_within(person, dog, squared), size, leash)
   })
 
-  confirm("grid_part_distance", () => {
+  confirm("grid_part_distance", limit, () => {
     is_in_step_on_grid(frechet.grid_part_distance(person, dog).pairing, size, leash)
   })
 
-  confirm("grid_part_within", () => {
+  confirm("grid_part_within", limit, () => {
     is_in_step_on_grid(frechet.grid_part_within(person, dog, squared)?.pairing, size, leash)
   })
 
-  confirm("vertex_distance", () => is_in_step(frechet.vertex_distance(a, b), size, leash))
-  confirm("vertex_within", () => is_in_step(frechet.vertex_within(a, b, F64(leash)), size, leash))
-  confirm("vertex_part_distance", () => {
+  confirm("vertex_distance", limit, () => is_in_step(frechet.vertex_distance(a, b), size, leash))
+  confirm("vertex_within", limit, () => {
+    is_in_step(frechet.vertex_within(a, b, F64(leash)), size, leash)
+  })
+
+  confirm("vertex_part_distance", limit, () => {
     is_in_step(frechet.vertex_part_distance(a, b).pairing, size, leash)
   })
 
-  confirm("vertex_part_within", () => {
+  confirm("vertex_part_within", limit, () => {
     is_in_step(frechet.vertex_part_within(a, b, F64(leash))?.pairing, size, leash)
   })
 
   if leash == 0 { return }
 
-  confirm("short grid_within", () => frechet.grid_within(person, dog, 0) is none)
-  confirm("short grid_part_within", () => frechet.grid_part_within(person, dog, 0) is none)
-  confirm("short vertex_within", () => frechet.vertex_within(a, b, 0.0) is none)
-  confirm("short vertex_part_within", () => frechet.vertex_part_within(a, b, 0.0) is none)
+  confirm("short grid_within", limit, () => frechet.grid_within(person, dog, 0) is none)
+  confirm("short grid_part_within", limit, () => frechet.grid_part_within(person, dog, 0) is none)
+  confirm("short vertex_within", limit, () => frechet.vertex_within(a, b, 0.0) is none)
+  confirm("short vertex_part_within", limit, () => frechet.vertex_part_within(a, b, 0.0) is none)
 }
 
 // Shares the stop out among some of a path's points.
@@ -88,20 +81,20 @@ fn measure_drawn(seed: Int) {
 
   whole = frechet.grid_distance(driven, road).squared_leash()
   part = frechet.grid_part_distance(driven, road).pairing.squared_leash()
-  confirm(
-    "seed {seed}: integers",
-    () => frechet.grid_distance(person, dog).squared_leash() == whole,
-  )
-  confirm("seed {seed}: integer part", () => {
+  confirm("seed {seed}: integers", limit, () => {
+    frechet.grid_distance(person, dog).squared_leash() == whole
+  })
+
+  confirm("seed {seed}: integer part", limit, () => {
     frechet.grid_part_distance(person, dog).pairing.squared_leash() == part
   })
 
   (a, b) = (as_floats(person), as_floats(dog))
-  confirm("seed {seed}: floats", () => {
+  confirm("seed {seed}: floats", limit, () => {
     frechet.vertex_distance(a, b).leash().is_near(F64(whole).sqrt(), 1e-9)
   })
 
-  confirm("seed {seed}: float part", () => {
+  confirm("seed {seed}: float part", limit, () => {
     frechet.vertex_part_distance(a, b).pairing.leash().is_near(F64(part).sqrt(), 1e-9)
   })
 }

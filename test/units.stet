@@ -1,7 +1,8 @@
 // The time that vertex-only mode takes should depend on the shape of the paths, and not on the size
 // of their unit. Each call is timed against the same paths in whole meters.
-import frechet { GridPoint, Point }
+import frechet { GridPoint }
 import random
+import ./helpers { as_floats }
 
 // The best of a few runs leaves out whatever else the machine is doing.
 fn time(measure: fn() fails frechet.InputError) -> Duration {
@@ -13,10 +14,6 @@ fn time(measure: fn() fails frechet.InputError) -> Duration {
   }
 
   best
-}
-
-fn as_floats(path: [GridPoint]) -> List<Point> {
-  path.map(point => Point { x: F64(point.x), y: F64(point.y) })
 }
 
 fn in_picometers(path: [GridPoint]) -> List<GridPoint> {

@@ -4,6 +4,7 @@
 import frechet { GridPoint, Pairing, Part, Point, Position }
 import math { tau }
 import random
+import ../test/road { Road }
 import ./model { leash_works }
 
 pub fn path(points: [(F64, F64)]) -> List<Point> { points.map(((x, y)) => Point { x, y }) }
@@ -124,13 +125,7 @@ pub fn slanted_or_awkward_paths(edit rng: random.Rng, max_size: Int) -> (List<Po
 // just some of those points.
 pub fn road_and_route(edit rng: random.Rng) -> (List<Point>, List<Point>) {
   (bend, stride) = [(0.0, 1), (0.0, 999), (0.01, 1), (0.03, 3), (0.01, 27)][rng.below(5)]
-  var x = 0.0, y = 0.0, heading = 0.0
-  road = List.filled_by(1000, _ => {
-    heading += bend * rng.normal()
-    (x, y) = (x + heading.cos(), y + heading.sin())
-    Point { x, y }
-  })
-
+  road = Road { bend }.points(edit rng, 1000)
   (road, List.filled_by(999 / stride + 1, k => road[k * stride]))
 }
 
