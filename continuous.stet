@@ -8,13 +8,13 @@ import ./space/choice
 import ./space/ends
 import ./space/map { is_blocked }
 import ./space/reach { Reach }
-import ./space/route
 import ./space/scene { Scene, Vector }
 import ./space/segment {
   Place, beginning, cut, end_of, segment_at, segment_count, squared_distance_to,
 }
 import ./space/shortcuts { Moment }
 import ./space/stops
+import ./space/ways { Way }
 
 // The finest goal for a bracket is more than 2^-50 of the longest distance. So it never takes this
 // many doublings to get from the one to the other, or this many halvings to get back.
@@ -79,7 +79,7 @@ pub fn pair_between(
   earliest = try reached.last.low_on(to.segment)
   if earliest > to.fraction { return none }
 
-  walk(person, dog, scene, from, to, route.trace(scene, reached, to))
+  walk(person, dog, scene, ways.trace(scene, reached, from, to))
 }
 
 // The precision has to be no finer than the scene's rounding.
@@ -128,7 +128,7 @@ pub fn part_bounds(person: [Point], dog: [Point], scene: Scene, precision: F64) 
   Bounds { low: bracket.low, high: pairing.leash() + scene.padding(), pairing }
 }
 
-// `low` is 0, or what the ends alone need less the padding, or a leash that no walk gets through
+// `low` is 0, or what the ends alone need less the padding, or a leash that no way gets through
 // on.
 pub spec fn is_ruled_out(scene: Scene, at_ends: F64, low: F64) -> Bool {
   low == 0.0 or identical(low, at_ends - scene.padding()) or is_blocked(scene, low)
@@ -248,8 +248,7 @@ fn walk_whole(person: [Point], dog: [Point], scene: Scene, reached: Reach) -> Pa
   proved require scene.has_sizes(person.size, dog.size)
   claim result.is_sound(person, dog)
 
-  end = end_of(scene.dog)
-  walk(person, dog, scene, beginning, end, route.trace(scene, reached, end))
+  walk(person, dog, scene, ways.trace(scene, reached, beginning, end_of(scene.dog)))
 }
 
 fn walk_eased_whole(person: [Point], dog: [Point], scene: Scene, bracket: Bracket) -> Pairing {
@@ -264,8 +263,7 @@ fn walk_part(person: [Point], dog: [Point], scene: Scene, leash: F64, reached: R
   proved require scene.has_sizes(person.size, dog.size)
   claim result.is_sound_for_part(person, dog)
 
-  chosen = choice.choose(scene, leash, reached)
-  walk(person, dog, scene, chosen.start, chosen.end, chosen.dog_segments)
+  walk(person, dog, scene, choice.choose(scene, leash, reached))
 }
 
 // The leash is tautest while the dog waits at its start or end, and nearly as taut somewhere else.
@@ -284,14 +282,14 @@ fn walk_loosened_part(person: [Point], dog: [Point], scene: Scene, bracket: Brac
 
   too_short = bracket.too_short(scene)
   chosen = choice.choose(scene, bracket.enough, bracket.reached)
-  tight = walk(person, dog, scene, chosen.start, chosen.end, chosen.dog_segments)
+  tight = walk(person, dog, scene, chosen)
 
   start =
     ends.loosened_start(scene, too_short, chosen.start, passed(scene, tight, dog_start(tight)))
   end = ends.loosened_end(scene, too_short, chosen.end, passed(scene, tight, dog_end(tight)))
   var dog_segments = chosen.dog_segments
   dog_segments[dog_segments.size - 1] = end.segment
-  found = walk(person, dog, scene, start, end, route.checked(scene, dog_segments, end))
+  found = walk(person, dog, scene, ways.pieced_together(scene, start, end, dog_segments))
   eased(person, dog, scene, too_short, found)
 }
 
@@ -328,7 +326,7 @@ fn with_sure_spot(
 
   // A wide detour has several taut pairs too, but there a small change usually makes a best way.
   improved = match leash_around_spot(person, dog, scene, bracket, found) {
-    some(leash) => rerouted(person, dog, scene, leash, found)
+    some(leash) => with_shortcuts(person, dog, scene, leash, found)
     none => found
   }
 
@@ -341,7 +339,7 @@ fn with_sure_spot(
 // Returns a leash that's too short for this pairing, even once a search has added its padding.
 fn just_short_of(scene: Scene, found: Pairing) -> F64 { found.leash() - 3.0 * scene.padding() }
 
-// Returns the leash that the piece of the walk around the spot needs, if it's less than it has.
+// Returns the leash that the piece of the pairing around the spot needs, if it's less than it has.
 fn leash_around_spot(
   person: [Point],
   dog: [Point],
@@ -361,7 +359,8 @@ fn leash_around_spot(
 }
 
 // Returns the nearest slack pair on each side of the spot at which both walkers are a leash's
-// length from it, or none if so much of the walk lies between them that it would save little time.
+// length from it, or none if so much of the pairing lies between them that it would save little
+// time.
 fn piece_around_spot(found: Pairing, too_short: F64) -> (Pair, Pair)? {
   (pairs, spot) = (found.pairs[..], found.tautest)
   at = pairs.find(spot) else panic("the spot is one of the pairs")
@@ -403,11 +402,11 @@ fn eased(
   // Some place needs more than that leash, so if only one has more, it's that one.
   if too_short <= 0.0 or not has_several_taut(found, too_short) { return found }
 
-  rerouted(person, dog, scene, too_short, found)
+  with_shortcuts(person, dog, scene, too_short, found)
 }
 
 // Returns a pairing with the same start and end, which keeps within the leash where there's a way.
-fn rerouted(
+fn with_shortcuts(
   person: [Point],
   dog: [Point],
   scene: Scene,
@@ -425,31 +424,24 @@ fn rerouted(
     is_tautest: pair == found.tautest,
   })
 
-  dog_segments = shortcuts.reroute(scene, leash, moments) else return found
+  dog_segments = shortcuts.slackened(scene, leash, moments) else return found
   prove dog_start(found).lies_on(dog) and dog_end(found).lies_on(dog)
 
   (start, end) = (place_of(dog, dog_start(found)), place_of(dog, dog_end(found)))
-  walk(person, dog, scene, start, end, route.checked(scene, dog_segments, end))
+  walk(person, dog, scene, ways.pieced_together(scene, start, end, dog_segments))
 }
 
-// Turns a route into a pairing, with a pair for each vertex that's passed. The walkers take turns
-// to pass as many vertices as they can while the other stays on one segment. The dog goes from
-// `start` to `end`.
-fn walk(
-  person: [Point],
-  dog: [Point],
-  scene: Scene,
-  start: Place,
-  end: Place,
-  dog_segments: [Size],
-) -> Pairing {
-  proved require scene.has_sizes(person.size, dog.size), route.is_route(scene, dog_segments, end)
-  require start.segment <= dog_segments[0], end.segment < segment_count(scene.dog)
-  require start.segment < end.segment or start.fraction <= end.fraction
+// Turns a way into a pairing, with a pair for each vertex that's passed. The walkers take turns to
+// pass as many vertices as they can while the other stays on one segment.
+fn walk(person: [Point], dog: [Point], scene: Scene, way: Way) -> Pairing {
+  proved require scene.has_sizes(person.size, dog.size), way.goes_forward(scene)
+  require way.start.segment <= way.dog_segments[0], way.end.segment < segment_count(scene.dog)
+  require way.start.segment < way.end.segment or way.start.fraction <= way.end.fraction
   claim result.is_sound_for_part(person, dog)
-  claim result.pairs[0].dog.is_same(position_of(dog, start))
-  claim latest(result.pairs).dog.is_same(position_of(dog, end))
+  claim result.pairs[0].dog.is_same(position_of(dog, way.start))
+  claim latest(result.pairs).dog.is_same(position_of(dog, way.end))
 
+  Way { start, end, dog_segments } = way
   var pairs: List<Pair> = [pair_of(person, dog, at_vertex(person, 0), position_of(dog, start))]
   var i = 0, j: Int = start.segment  // The segments that the person and the dog are on.
   loop {

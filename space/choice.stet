@@ -1,17 +1,14 @@
-// Chooses among the parts of the dog's path that fit a leash, and finds a route for the one chosen.
+// Chooses among the parts of the dog's path that fit a leash, and finds a way for the one chosen.
 
 import ./reach { Reach, Row }
-import ./route
 import ./scene { Scene, Vector }
 import ./segment { Place, segment_at, segment_count }
-
-// `dog_segments` is a route from `start` to `end`, of the kind that `route.trace` returns.
-pub data Choice { start: Place, end: Place, dog_segments: List<Size> }
+import ./ways { Way }
 
 // `reached` is from a search for any part, with this leash. Its last row has every end. The starts
 // that go with one of those are found by walking both paths backward from it.
-pub fn choose(scene: Scene, leash: F64, reached: Reach) -> Choice {
-  claim route.is_route(scene, result.dog_segments, result.end)
+pub fn choose(scene: Scene, leash: F64, reached: Reach) -> Way {
+  claim result.goes_forward(scene)
 
   end = nearest(scene, closest_places(scene, reached.last))
 
@@ -22,22 +19,22 @@ pub fn choose(scene: Scene, leash: F64, reached: Reach) -> Choice {
 
   // The end may be at the very limit of the leash, and the way back rounds differently. So that's
   // padded a second time.
-  way_back = reach.explore_from(backward, leash + scene.padding(), from)
+  reached_back = reach.explore_from(backward, leash + scene.padding(), from)
     else panic("an end that was reached has a start")
 
   // The end itself comes first if it's a start too, so that a part of one place has no length.
-  var starts = closest_places(backward, way_back.last)
-  if way_back.last.low_on(0) == from.fraction { starts.insert(0, from) }
+  var starts = closest_places(backward, reached_back.last)
+  if reached_back.last.low_on(0) == from.fraction { starts.insert(0, from) }
   to = nearest(backward, starts)
   start = Place { segment: end.segment - to.segment, fraction: 1.0 - to.fraction }
 
-  // A route has the dog's segment at each of the person's vertices but the one they set out from.
-  traced = route.trace(backward, way_back, to)
+  // A way has the dog's segment at each of the person's vertices but the one they set out from.
+  traced = ways.trace(backward, reached_back, from, to).dog_segments
   dog_segments: List<Size> = List.filled_by(traced.size, k => {
     if k == traced.size - 1 { end.segment } else { end.segment - traced[traced.size - 2 - k] }
   })
 
-  Choice { start: if to == from { end } else { start }, end, dog_segments }
+  Way { start: if to == from { end } else { start }, end, dog_segments }
 }
 
 // Returns, in order, the places in the last row where the dog comes closest to the person.

@@ -1,5 +1,5 @@
-// Follows the dog's segment that runs beside the person, as a route is traced back. It only steers
-// a choice among routes that all fit the leash, so it's free to guess.
+// Follows the dog's segment that runs beside the person, as a way is traced back. It only steers
+// a choice among ways that all fit the leash, so it's free to guess.
 //
 // A stray point can pull the dog far from there. The guide stays beside the person meanwhile, so
 // the dog knows where to come back to.

@@ -4,28 +4,28 @@
 import ./scene { Scene, Vector }
 import ./segment { Span, segment_at, segment_count }
 
-// The moment at which a walk comes into a cell. The person is a fraction of the way along their
+// The moment at which a way comes into a cell. The person is a fraction of the way along their
 // segment `row`, and the dog along its segment `column`.
 pub data Entry { row: Size, column: Size, person: F64, dog: F64 }
 
-// No forward walk stays within the leash, which is in the caller's units.
+// No forward way stays within the leash, which is in the caller's units.
 pub spec fn is_blocked(scene: Scene, leash: F64) -> Bool {
-  every walk: List<Entry> {
-    not gets_through(scene, scene.padded(leash) * scene.padded(leash), walk)
+  every way: List<Entry> {
+    not gets_through(scene, scene.padded(leash) * scene.padded(leash), way)
   }
 }
 
-// The walk leads a cell at a time from the person's beginning to their end. The dog goes from its
+// The way leads a cell at a time from the person's beginning to their end. The dog goes from its
 // own beginning to its end too, unless any part of its path will do.
-pub spec fn gets_through(scene: Scene, squared_leash: F64, walk: [Entry]) -> Bool {
-  walk.size > 0
-    and walk[0].row == 0
-    and walk[0].person == 0.0
-    and walk[0].column < segment_count(scene.dog)
-    and is_in(span_near(scene.dog, walk[0].column, scene.person, 0, squared_leash), walk[0].dog)
-    and (every k in 1..walk.size { is_crossing(scene, squared_leash, walk[k - 1], walk[k]) })
-    and walk[walk.size - 1].row == segment_count(scene.person)
-    and (scene.scope is :any_part or spans_whole_path(scene, walk[0], walk[walk.size - 1]))
+pub spec fn gets_through(scene: Scene, squared_leash: F64, way: [Entry]) -> Bool {
+  way.size > 0
+    and way[0].row == 0
+    and way[0].person == 0.0
+    and way[0].column < segment_count(scene.dog)
+    and is_in(span_near(scene.dog, way[0].column, scene.person, 0, squared_leash), way[0].dog)
+    and (every k in 1..way.size { is_crossing(scene, squared_leash, way[k - 1], way[k]) })
+    and way[way.size - 1].row == segment_count(scene.person)
+    and (scene.scope is :any_part or spans_whole_path(scene, way[0], way[way.size - 1]))
 }
 
 pub spec fn spans_whole_path(scene: Scene, first: Entry, last: Entry) -> Bool {
@@ -73,7 +73,7 @@ pub spec fn is_in(span: Span?, fraction: F64) -> Bool {
   span is some(part) and part.low <= fraction <= part.high
 }
 
-// If a slip above left no walk that could get through, every leash would count as blocked, and the
+// If a slip above left no way that could get through, every leash would count as blocked, and the
 // claims that use this would say nothing. Here's one in which each walker passes a vertex.
 pub proof fn is_not_always_blocked(scene: Scene, squared_leash: F64) {
   require scene.has_sizes(2, 3)

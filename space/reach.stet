@@ -1,4 +1,4 @@
-// The map of which positions are close enough, and the search for a forward route through it.
+// The map of which positions are close enough, and the search for a forward way through it.
 //
 // The map has a cell for each segment of the person's and each of the dog's. The part of a cell
 // that's within the leash is convex, so only its edges matter. The search takes the person's
@@ -165,7 +165,7 @@ pub type Reach {
   pub readonly last: Row,
 }
 
-// Returns none unless a forward route leads from both beginnings to both ends, of the dog's whole
+// Returns none unless a forward way leads from both beginnings to both ends, of the dog's whole
 // path or of any part, as the scene says. The leash is in the caller's units.
 pub fn explore(scene: Scene, leash: F64) -> Reach? {
   claim if result is none { is_blocked(scene, leash) }
@@ -222,7 +222,7 @@ fn sweep(scene: Scene, squared_leash: F64, take first: Row) -> Reach? {
     match result {
       some(reached) => reached.last.vertex == segment_count(scene.person)
         and reached.last.is_complete(scene, squared_leash)
-      none => every walk: List<Entry> { not gets_through(scene, squared_leash, walk) }
+      none => every way: List<Entry> { not gets_through(scene, squared_leash, way) }
     }
   }
 

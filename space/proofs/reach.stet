@@ -115,35 +115,35 @@ proof fn no_way_in(scene: Scene, squared_leash: F64, i: Int, from: Int, to: Int)
   if from < to { no_way_in(scene, squared_leash, i, from, to - 1) }
 }
 
-// No walk comes into a cell earlier than the earliest.
-proof fn no_head_start(scene: Scene, squared_leash: F64, walk: [Entry], k: Int) {
-  require gets_through(scene, squared_leash, walk), 0 <= k < walk.size
+// No way comes into a cell earlier than the earliest.
+proof fn no_head_start(scene: Scene, squared_leash: F64, way: [Entry], k: Int) {
+  require gets_through(scene, squared_leash, way), 0 <= k < way.size
   decreases k
 
-  spec at = walk[k]
-  claim if k == 0 or walk[k - 1].column == at.column {
+  spec at = way[k]
+  claim if k == 0 or way[k - 1].column == at.column {
     at.person == 0.0 and is_no_later(earliest_dog(scene, squared_leash, at.row, at.column), at.dog)
   } else {
     at.dog == 0.0
       and is_no_later(earliest_person(scene, squared_leash, at.row, at.column), at.person)
   }
 
-  if k > 0 { no_head_start(scene, squared_leash, walk, k - 1) }
+  if k > 0 { no_head_start(scene, squared_leash, way, k - 1) }
 }
 
-// No walk comes to a row in which the dog can't be anywhere.
-proof fn stays_before(scene: Scene, squared_leash: F64, walk: [Entry], k: Int, i: Int) {
-  require gets_through(scene, squared_leash, walk), 0 <= k < walk.size, i > 0
+// No way comes to a row in which the dog can't be anywhere.
+proof fn stays_before(scene: Scene, squared_leash: F64, way: [Entry], k: Int, i: Int) {
+  require gets_through(scene, squared_leash, way), 0 <= k < way.size, i > 0
   require every j in 0..segment_count(scene.dog) {
     earliest_dog(scene, squared_leash, i, j) is none
   }
 
   decreases k
-  claim walk[k].row < i
+  claim way[k].row < i
 
   if k > 0 {
-    stays_before(scene, squared_leash, walk, k - 1, i)
-    no_head_start(scene, squared_leash, walk, k)
+    stays_before(scene, squared_leash, way, k - 1, i)
+    no_head_start(scene, squared_leash, way, k)
   }
 }
 
@@ -153,10 +153,10 @@ proof fn none_gets_past(scene: Scene, squared_leash: F64, i: Int) {
     earliest_dog(scene, squared_leash, i, j) is none
   }
 
-  claim every walk: List<Entry> {
-    if gets_through(scene, squared_leash, walk) { false }
+  claim every way: List<Entry> {
+    if gets_through(scene, squared_leash, way) { false }
   } by {
-    stays_before(scene, squared_leash, walk, walk.size - 1, i)
+    stays_before(scene, squared_leash, way, way.size - 1, i)
   }
 }
 
@@ -165,9 +165,9 @@ proof fn ends_in_last_cell(scene: Scene, squared_leash: F64) {
 
   spec last =
     earliest_dog(scene, squared_leash, segment_count(scene.person), segment_count(scene.dog) - 1)
-  claim every walk: List<Entry> {
-    if gets_through(scene, squared_leash, walk) { last is not none }
+  claim every way: List<Entry> {
+    if gets_through(scene, squared_leash, way) { last is not none }
   } by {
-    no_head_start(scene, squared_leash, walk, walk.size - 1)
+    no_head_start(scene, squared_leash, way, way.size - 1)
   }
 }

@@ -1,19 +1,47 @@
-// Picks one route through the map, by going back from its end through what the search reached.
+// Picks one way through the map, by going back from its end through what the search reached.
+//
+// A way says in which order the two pass their vertices. Walking it makes a pairing, which also
+// says where each stands meanwhile. A route is always the user's path, of which a part is sought.
 
 import ./guide { Guide }
 import ./reach { Reach, Row }
 import ./scene { Scene, Vector }
 import ./segment { Place, segment_at, segment_count }
 
-// How many segments a choice of route looks at. One isn't enough to see past a recording's jitter.
+// How many segments a choice of way looks at. One isn't enough to see past a recording's jitter.
 const lookback = 4
 
-// Returns, for each of the person's segments, the one that the dog is on when it's finished. The
-// dog finishes at `end`, which the search has to have reached.
-pub fn trace(scene: Scene, reach: Reach, end: Place) -> List<Size> {
-  claim is_route(scene, result, end)
+// The dog goes from `start` to `end`. For each of the person's segments, `dog_segments` has the one
+// that the dog is on when it's finished.
+pub data Way { start: Place, end: Place, dog_segments: List<Size> }
 
-  places_between(scene, reach, 0, segment_count(scene.person), end).map(place => place.segment)
+pub spec fn Way.goes_forward(self, scene: Scene) -> Bool {
+  @dog_segments.size == segment_count(scene.person)
+    and @dog_segments[@dog_segments.size - 1] == @end.segment
+    and (every segment in @dog_segments { segment <= @end.segment })
+    and every k in 1..@dog_segments.size { @dog_segments[k - 1] <= @dog_segments[k] }
+}
+
+// The search has to have set out from `start`, and reached `end`.
+pub fn trace(scene: Scene, reach: Reach, start: Place, end: Place) -> Way {
+  claim result.goes_forward(scene) and identical((result.start, result.end), (start, end))
+
+  places = places_between(scene, reach, 0, segment_count(scene.person), end)
+  Way { start, end, dog_segments: places.map(place => place.segment) }
+}
+
+// For a way that comes from several searches. That it goes forward is checked here, and not proved.
+pub fn pieced_together(
+  scene: Scene,
+  start: Place,
+  end: Place,
+  take dog_segments: List<Size>,
+) -> Way {
+  require dog_segments.size == segment_count(scene.person)
+  require dog_segments.is_sorted(), dog_segments.last() == end.segment
+  claim result.goes_forward(scene) and identical((result.start, result.end), (start, end))
+
+  Way { start, end, dog_segments }
 }
 
 // The same for a search from the person's vertex `first` to `last`. Returns the furthest that the
@@ -53,21 +81,6 @@ pub fn places_between(
 
   places.reverse()
   places
-}
-
-// For a route that was pieced together from several searches.
-pub fn checked(scene: Scene, take route: List<Size>, end: Place) -> List<Size> {
-  require route.size == segment_count(scene.person), route.is_sorted(), route.last() == end.segment
-  claim is_route(scene, result, end)
-
-  route
-}
-
-pub spec fn is_route(scene: Scene, route: [Size], end: Place) -> Bool {
-  route.size == segment_count(scene.person)
-    and route[route.size - 1] == end.segment
-    and (every segment in route { segment <= end.segment })
-    and every k in 1..route.size { route[k - 1] <= route[k] }
 }
 
 // Takes the person back to the row's vertex from the next one, and the dog back with them. The dog
