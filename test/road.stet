@@ -17,6 +17,7 @@ pub fn Road.next_point(edit self, edit rng: random.Rng) -> Point {
   @end
 }
 
-pub fn Road.points(take self, edit rng: random.Rng, count: Size) -> List<Point> {
-  List.filled_by(count, _ => @next_point(edit rng))
+pub fn Road.points(self, edit rng: random.Rng, count: Size) -> List<Point> {
+  var road = self
+  List.filled_by(count, _ => road.next_point(edit rng))
 }
