@@ -170,9 +170,9 @@ pub type Reach {
 pub fn explore(scene: Scene, leash: F64) -> Reach? {
   claim if result is none { is_blocked(scene, leash) }
 
-  squared_leash = scene.padded(leash) * scene.padded(leash)
+  squared_leash = scene.squared_padded(leash)
   if scene.scope is :any_part {
-    return sweep(scene, squared_leash, Row.starting_anywhere(scene, squared_leash))
+    return sweep(scene, squared_leash, Row.starting_anywhere(scene, squared_leash), _ => false)
   }
 
   last_column = segment_count(scene.dog) - 1
@@ -181,7 +181,7 @@ pub fn explore(scene: Scene, leash: F64) -> Reach? {
   at_end = try segment_at(scene.dog, last_column).span_near(person_end, squared_leash)
   if at_start.low > 0.0 or at_end.high < 1.0 { return none }
 
-  reached = try sweep(scene, squared_leash, Row.starting_at(beginning))
+  reached = try sweep(scene, squared_leash, Row.starting_at(beginning), _ => false)
   proof ends_in_last_cell(scene, squared_leash)
   if reached.last.low_on(last_column) is none { return none }
   reached
@@ -189,7 +189,7 @@ pub fn explore(scene: Scene, leash: F64) -> Reach? {
 
 // Like `explore`, for a dog that starts at a place that's in range, and may finish anywhere.
 pub fn explore_from(scene: Scene, leash: F64, start: Place) -> Reach? {
-  sweep(scene, scene.padded(leash) * scene.padded(leash), Row.starting_at(start))
+  sweep(scene, scene.squared_padded(leash), Row.starting_at(start), _ => false)
 }
 
 // Like `explore_from`, for a person who sets out from any vertex, and only goes as far as the first
@@ -199,47 +199,44 @@ pub fn explore_until(
   leash: F64,
   vertex: Size,
   start: Place,
-  will_do: fn(Row) -> Bool,
+  will_do: pure fn(Row) -> Bool,
 ) -> Reach? {
-  squared_leash = scene.padded(leash) * scene.padded(leash)
-  row_count = segment_count(scene.person)
-  stride = row_count.isqrt()
-  var row = Row { ..Row.starting_at(start), vertex }, kept = List<Row>()
-  for step in 0..row_count - vertex {
-    if step % stride == 0 { kept.push(row) }
-    row = row.next(scene, squared_leash)
-    if row.stretches.is_empty() { break }
-    if will_do(row) { return Reach { squared_leash, kept, last: row } }
-  }
-
-  none
+  first = Row { ..Row.starting_at(start), vertex }
+  reached = try sweep(scene, scene.squared_padded(leash), first, will_do)
+  if will_do(reached.last) { reached } else { none }
 }
 
-// Takes the person from the first row to their last vertex, unless the dog can't keep up.
-fn sweep(scene: Scene, squared_leash: F64, take first: Row) -> Reach? {
+// Takes the person from the first row to their last vertex, or to an earlier row that's far enough.
+// Returns none if the dog can't keep up.
+fn sweep(
+  scene: Scene,
+  squared_leash: F64,
+  take first: Row,
+  is_far_enough: pure fn(Row) -> Bool,
+) -> Reach? {
   spec is_complete = (old first).vertex == 0 and (old first).is_complete(scene, squared_leash)
   claim if is_complete {
     match result {
-      some(reached) => reached.last.vertex == segment_count(scene.person)
-        and reached.last.is_complete(scene, squared_leash)
+      some(reached) => reached.last.is_complete(scene, squared_leash)
+        and (reached.last.vertex == segment_count(scene.person) or is_far_enough(reached.last))
       none => every way: List<Entry> { not gets_through(scene, squared_leash, way) }
     }
   }
 
   row_count = segment_count(scene.person)
-  stride = row_count.isqrt()
+  (stride, steps) = (row_count.isqrt(), row_count - first.vertex)
   var row = first, kept = List<Row>()
-  for vertex in 0..row_count {
-    invariant if is_complete {
-      row.vertex == vertex and row.is_complete(scene, squared_leash)
-    }
+  for step in 0..steps {
+    invariant if is_complete { row.vertex == step and row.is_complete(scene, squared_leash) }
 
-    if vertex % stride == 0 { kept.push(row) }
+    if step % stride == 0 { kept.push(row) }
     row = row.next(scene, squared_leash)
     if row.stretches.is_empty() {
       proof if is_complete { none_gets_past(scene, squared_leash, row.vertex) }
       return none
     }
+
+    if is_far_enough(row) { break }
   }
 
   Reach { squared_leash, kept, last: row }

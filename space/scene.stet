@@ -81,6 +81,8 @@ pub fn Scene.padded(self, leash: F64) -> F64 {
   min(@scaled(leash) + padding_share * @extent, longest_leash)
 }
 
+pub fn Scene.squared_padded(self, leash: F64) -> F64 { @padded(leash) * @padded(leash) }
+
 // Returns the index of the first of the distances that's the least, up to rounding. They're in the
 // scene's units.
 pub fn Scene.first_nearest(self, distances: [F64]) -> Size {
