@@ -10,7 +10,8 @@ import ./space/map { is_blocked }
 import ./space/reach { Reach }
 import ./space/scene { Scene, Vector }
 import ./space/segment {
-  Place, beginning, cut, end_of, segment_at, segment_count, squared_distance_to,
+  Place, beginning, cut, end_of, place_of, position_of, segment_at, segment_count,
+  squared_distance_to,
 }
 import ./space/shortcuts { Moment }
 import ./space/stops
@@ -511,21 +512,6 @@ fn move_to(edit pairs: List<Pair>, pair: Pair) {
 
 fn places(pair: Pair) -> (Size, Fraction, Size, Fraction) {
   (pair.person.vertex, pair.person.fraction, pair.dog.vertex, pair.dog.fraction)
-}
-
-fn position_of(path: [Point], place: Place) -> Position {
-  on_segment(path, place.segment, place.fraction)
-}
-
-// No segment starts at a path's last point, so that's given as the end of the one before.
-fn place_of(path: [Point], position: Position) -> Place {
-  claim if position.lies_on(path) { position_of(path, result).is_same(position) }
-
-  if position.vertex == path.size - 1 and path.size > 1 {
-    return Place { segment: position.vertex - 1, fraction: 1.0 }
-  }
-
-  Place { segment: position.vertex, fraction: position.fraction }
 }
 
 spec fn latest(pairs: [Pair]) -> Pair {

@@ -2,7 +2,7 @@
 
 import ./reach { Reach, Row }
 import ./scene { Scene, Vector }
-import ./segment { Place, segment_at, segment_count }
+import ./segment { Place, mirrored, segment_at, segment_count }
 import ./ways { Way }
 
 // `reached` is from a search for any part, with this leash. Its last row has every end. The starts
@@ -15,7 +15,7 @@ pub fn choose(scene: Scene, leash: F64, reached: Reach) -> Way {
   // The segments beyond the end are left out, or a generous leash would have the trace look at all
   // of them in every row.
   backward = scene.reversed(dog_size: end.segment + 2)
-  from = Place { segment: 0, fraction: 1.0 - end.fraction }
+  from = mirrored(backward.dog, end)
 
   // The end may be at the very limit of the leash, and the way back rounds differently. So that's
   // padded a second time.
@@ -26,7 +26,9 @@ pub fn choose(scene: Scene, leash: F64, reached: Reach) -> Way {
   var starts = closest_places(backward, reached_back.last)
   if reached_back.last.low_on(0) == from.fraction { starts.insert(0, from) }
   to = nearest(backward, starts)
-  start = Place { segment: end.segment - to.segment, fraction: 1.0 - to.fraction }
+
+  // Mirroring a fraction twice can round it.
+  start = if to == from { end } else { mirrored(backward.dog, to) }
 
   // A way has the dog's segment at each of the person's vertices but the one they set out from.
   traced = ways.trace(backward, reached_back, from, to).dog_segments
@@ -34,7 +36,7 @@ pub fn choose(scene: Scene, leash: F64, reached: Reach) -> Way {
     if k == traced.size - 1 { end.segment } else { end.segment - traced[traced.size - 2 - k] }
   })
 
-  Way { start: if to == from { end } else { start }, end, dog_segments }
+  Way { start, end, dog_segments }
 }
 
 // Returns, in order, the places in the last row where the dog comes closest to the person.
@@ -55,8 +57,7 @@ fn closest_places(scene: Scene, row: Row) -> List<Place> {
 
 fn nearest(scene: Scene, places: [Place]) -> Place {
   distances = places.map(place => {
-    run = segment_at(scene.dog, place.segment)
-    (person_end(scene) - run.start - (run.end - run.start) * place.fraction).length()
+    segment_at(scene.dog, place.segment).offset_from(place.fraction, person_end(scene)).length()
   })
 
   places[scene.first_nearest(distances)]

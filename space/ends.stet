@@ -5,7 +5,7 @@
 // than the rounding breaks the tie.
 
 import ./scene { Scene, Vector }
-import ./segment { Place, point_at, segment_at, segment_count }
+import ./segment { Place, mirrored, point_at, segment_at, segment_count }
 
 // The dog waits at `end` while the person passes `points`. Returns the first place from there on at
 // which the leash reaches them all, or `end` if there's none close by.
@@ -39,8 +39,4 @@ fn drawn_on(scene: Scene, leash: F64, from: Place, point: Vector) -> Place? {
   }
 
   none
-}
-
-fn mirrored(path: [Vector], place: Place) -> Place {
-  Place { segment: segment_count(path) - 1 - place.segment, fraction: 1.0 - place.fraction }
 }

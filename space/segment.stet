@@ -1,6 +1,6 @@
 // The geometry of one segment and one point.
 
-import ../pairing { Fraction }
+import ../pairing { Fraction, Point, Position, on_segment }
 import ./scene { Vector }
 
 // A segment whose squared length is less than this is treated as a point, since dividing by it
@@ -29,8 +29,27 @@ pub const beginning = Place { segment: 0, fraction: 0.0 }
 pub fn end_of(path: [Vector]) -> Place { Place { segment: segment_count(path) - 1, fraction: 1.0 } }
 
 pub fn point_at(path: [Vector], place: Place) -> Vector {
-  run = segment_at(path, place.segment)
-  run.start + (run.end - run.start) * place.fraction
+  segment_at(path, place.segment).at(place.fraction)
+}
+
+// Returns the same place, as it's counted on the reversed path.
+pub fn mirrored(path: [Vector], place: Place) -> Place {
+  Place { segment: segment_count(path) - 1 - place.segment, fraction: 1.0 - place.fraction }
+}
+
+pub fn position_of(path: [Point], place: Place) -> Position {
+  on_segment(path, place.segment, place.fraction)
+}
+
+// No segment starts at a path's last point, so that's given as the end of the one before.
+pub fn place_of(path: [Point], position: Position) -> Place {
+  claim if position.lies_on(path) { position_of(path, result).is_same(position) }
+
+  if position.vertex == path.size - 1 and path.size > 1 {
+    return Place { segment: position.vertex - 1, fraction: 1.0 }
+  }
+
+  Place { segment: position.vertex, fraction: position.fraction }
 }
 
 // Returns the piece of a path that leads from one place to a later one.
@@ -40,6 +59,14 @@ pub fn cut(path: [Vector], from: Place, to: Place) -> List<Vector> {
 
 pub fn Segment.squared_length(self) -> F64 { (@end - @start).length_squared() }
 
+pub fn Segment.at(self, fraction: F64) -> Vector { @start + (@end - @start) * fraction }
+
+// Returns the vector from a place on the segment to a point. `point - @at(fraction)` would round
+// differently, since it adds the step to a coordinate before it subtracts.
+pub fn Segment.offset_from(self, fraction: F64, point: Vector) -> Vector {
+  point - @start - (@end - @start) * fraction
+}
+
 // Returns the fraction at which the segment comes closest to a point.
 pub fn Segment.nearest(self, point: Vector) -> F64 {
   step = @end - @start
@@ -48,7 +75,7 @@ pub fn Segment.nearest(self, point: Vector) -> F64 {
 }
 
 pub fn Segment.squared_distance(self, point: Vector) -> F64 {
-  (point - @start - (@end - @start) * @nearest(point)).length_squared()
+  @offset_from(@nearest(point), point).length_squared()
 }
 
 // Returns the fraction at which the segment's line is as near to one point as to the other, or none

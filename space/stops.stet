@@ -78,7 +78,7 @@ fn settle(
 fn count_before(segment: Segment, vertices: [Vector], stops: [Fraction], middle: F64) -> Size {
   claim result <= stops.size
 
-  place = segment.start + (segment.end - segment.start) * middle
+  place = segment.at(middle)
   var first = 0, end = stops.size
   while first < end {
     decreases end - first
