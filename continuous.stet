@@ -13,7 +13,7 @@ import ./space/segment {
   Place, beginning, cut, end_of, place_of, position_of, segment_at, segment_count,
   squared_distance_to,
 }
-import ./space/shortcuts { Moment }
+import ./space/shortcuts
 import ./space/stops
 import ./space/ways { Way }
 
@@ -419,17 +419,9 @@ fn with_shortcuts(
   claim dog_start(result).is_same(dog_start(old found))
   claim dog_end(result).is_same(dog_end(old found))
 
-  moments = found.pairs.map(pair => Moment {
-    person: place_of(person, pair.person),
-    dog: place_of(dog, pair.dog),
-    is_tautest: pair == found.tautest,
-  })
-
-  dog_segments = shortcuts.slackened(scene, leash, moments) else return found
+  way = shortcuts.slackened(person, dog, scene, leash, found) else return found
   prove dog_start(found).lies_on(dog) and dog_end(found).lies_on(dog)
-
-  (start, end) = (place_of(dog, dog_start(found)), place_of(dog, dog_end(found)))
-  walk(person, dog, scene, ways.pieced_together(scene, start, end, dog_segments))
+  walk(person, dog, scene, way)
 }
 
 // Turns a way into a pairing, with a pair for each vertex that's passed. The walkers take turns to

@@ -6,29 +6,39 @@
 // replaced.
 
 import vectors { Vec3 }
+import ../pairing { Pairing, Point, dog_end, dog_start }
 import ./reach
-import ./scene { Scene }
-import ./segment { Place, Segment, point_at, segment_count }
-import ./ways
-
-// Where the two are at one moment.
-pub data Moment { person: Place, dog: Place, is_tautest: Bool }
+import ./scene { Scene, Vector }
+import ./segment { Place, Segment, place_of, point_at, segment_count }
+import ./ways { Way }
 
 type Tension = slack | taut | tautest
 
-// A moment at which a search may leave the way or come back to it, if it's slack.
-data Waypoint { person: Place, dog: Place, tension: Tension }
+// Where the two are at one moment. A search may leave the way there or come back to it, if it's
+// slack.
+data Waypoint { person: Place, dog: Place, tension: Tension = :slack }
 
-// Between two moments, each walker stays on one segment. Returns the `dog_segments` of a way with
-// the same start and end, or none if there's nothing to change.
-pub fn slackened(scene: Scene, leash: F64, moments: [Moment]) -> List<Size>? {
-  var points = waypoints(scene, leash, moments)
+fn Waypoint.is_taut(self) -> Bool { @tension is not :slack }
+
+fn Waypoint.gap(self, scene: Scene) -> Vector {
+  point_at(scene.dog, @dog) - point_at(scene.person, @person)
+}
+
+// Returns a way with the same start and end as the pairing, or none if there's nothing to change.
+pub fn slackened(person: [Point], dog: [Point], scene: Scene, leash: F64, found: Pairing) -> Way? {
+  claim if result is some(way) {
+    way.goes_forward(scene)
+      and identical(way.start, place_of(dog, dog_start(found)))
+      and identical(way.end, place_of(dog, dog_end(found)))
+  }
+
+  var points = waypoints(person, dog, scene, leash, found)
 
   // With a vertex at each waypoint, a search has a row for each.
   finer = scene.with_person(points.map(point => point_at(scene.person, point.person)))
   var earliest = 0, is_changed = false  // A search can't start before the latest real bottleneck.
   for at in 0..points.size {
-    if points[at].tension is :slack { continue }
+    if not points[at].is_taut() { continue }
     if at > earliest and bypass(finer, leash, edit points, earliest, at) {
       is_changed = true
       continue
@@ -39,7 +49,10 @@ pub fn slackened(scene: Scene, leash: F64, moments: [Moment]) -> List<Size>? {
     earliest = at + 1
   }
 
-  if is_changed { dog_segments(scene, points) } else { none }
+  if not is_changed { return none }
+
+  (start, end) = (place_of(dog, dog_start(found)), place_of(dog, dog_end(found)))
+  ways.pieced_together(scene, start, end, dog_segments(scene, points))
 }
 
 // Replaces a taut waypoint and those around it, if the leash has a way past. Most ways are short,
@@ -52,7 +65,7 @@ fn bypass(scene: Scene, leash: F64, edit points: [Waypoint], earliest: Size, tau
     from = max(taut - 8 - 16 * (taut - from), earliest)
     reached = reach.explore_until(scene, leash, from, points[from].dog, row => {
       back_at = points[row.vertex]
-      row.vertex > taut and back_at.tension is :slack and row.has(back_at.dog)
+      row.vertex > taut and not back_at.is_taut() and row.has(back_at.dog)
     }) else continue
 
     to = reached.last.vertex
@@ -66,45 +79,42 @@ fn bypass(scene: Scene, leash: F64, edit points: [Waypoint], earliest: Size, tau
   false
 }
 
-// Returns the moments at which the person is at a vertex or the leash is taut, and those at which
-// it goes taut or slack.
-fn waypoints(scene: Scene, leash: F64, moments: [Moment]) -> List<Waypoint> {
+// Returns the pairs at which the person is at a vertex or the leash is taut, and the moments
+// between pairs at which it goes taut or slack.
+fn waypoints(
+  person: [Point],
+  dog: [Point],
+  scene: Scene,
+  leash: F64,
+  found: Pairing,
+) -> List<Waypoint> {
   squared_leash = scene.scaled(leash) * scene.scaled(leash)
-  gaps = moments.map(now => point_at(scene.dog, now.dog) - point_at(scene.person, now.person))
-  var points = List<Waypoint>(), was_taut = false
-  for k, now in moments {
-    is_taut = gaps[k].length_squared() > squared_leash
-
-    // Both move in straight lines, so the gap from one to the other does too.
-    if k > 0
-        and (was_taut or is_taut)
-        and Segment { start: gaps[k - 1], end: gaps[k] }.span_near(Vec3.zero(), squared_leash)
-          is some(slack) {
-      if was_taut { points.push(slack_between(moments[k - 1], now, slack.low)) }
-      if is_taut { points.push(slack_between(moments[k - 1], now, slack.high)) }
+  var points = List<Waypoint>(), previous: Waypoint? = none
+  for k, pair in found.pairs {
+    var now = Waypoint { person: place_of(person, pair.person), dog: place_of(dog, pair.dog) }
+    if now.gap(scene).length_squared() > squared_leash {
+      now.tension = if pair == found.tautest { :tautest } else { :taut }
     }
 
-    if is_taut or now.person.fraction == 0.0 or k == moments.size - 1 {
-      tension: Tension = if not is_taut {
-        :slack
-      } else if now.is_tautest {
-        :tautest
-      } else {
-        :taut
+    if previous is some(before) and (before.is_taut() or now.is_taut()) {
+      // Both move in straight lines, so the gap from one to the other does too.
+      gaps = Segment { start: before.gap(scene), end: now.gap(scene) }
+      if gaps.span_near(Vec3.zero(), squared_leash) is some(slack) {
+        if before.is_taut() { points.push(slack_between(before, now, slack.low)) }
+        if now.is_taut() { points.push(slack_between(before, now, slack.high)) }
       }
-
-      points.push(Waypoint { person: now.person, dog: now.dog, tension })
     }
 
-    was_taut = is_taut
+    if now.is_taut() or now.person.fraction == 0.0 or k == found.pairs.size - 1 { points.push(now) }
+    previous = now
   }
 
   points
 }
 
-fn slack_between(from: Moment, to: Moment, share: F64) -> Waypoint {
+fn slack_between(from: Waypoint, to: Waypoint, share: F64) -> Waypoint {
   person = toward(from.person, to.person, share)
-  Waypoint { person, dog: toward(from.dog, to.dog, share), tension: :slack }
+  Waypoint { person, dog: toward(from.dog, to.dog, share) }
 }
 
 // `to` is on the same segment, or at the start of the next.
