@@ -7,6 +7,7 @@ import ./pairing {
 import ./space/choice
 import ./space/ends
 import ./space/map { is_blocked }
+import ./space/padding
 import ./space/reach { Reach }
 import ./space/scene { Scene, Vector }
 import ./space/segment {
@@ -68,12 +69,11 @@ pub fn pair_between(
       and dog_end(found).is_same(end)
   }
 
-  // The start or the end may have been chosen at the very limit of a leash that was padded twice.
-  // The search pads it a third time, so that rounding can't lose them.
-  padded = leash + 2.0 * scene.padding()
+  // The start or the end may be at the very limit of the leash that it was chosen on.
+  padded = padding.as_chosen(scene, leash)
   first = pair_of(person, dog, at_vertex(person, 0), start)
   last = pair_of(person, dog, at_vertex(person, person.size - 1), end)
-  if max(first.gap, last.gap) > padded + scene.padding() { return none }
+  if max(first.gap, last.gap) > padding.as_searched(scene, padded) { return none }
 
   (from, to) = (place_of(dog, start), place_of(dog, end))
   reached = try reach.explore_from(scene, padded, from)
@@ -94,13 +94,12 @@ pub fn bounds(person: [Point], dog: [Point], scene: Scene, precision: F64) -> Bo
     return Bounds { low: 0.0, high: 0.0, pairing: in_step(person, dog) }
   }
 
-  // The rest of the precision is for the padding of the search, and of the upper bound.
-  goal = precision - scene.rounding() / 2.0
+  goal = padding.goal(scene, precision)
   bracket = narrow_bracket(scene, gap_at_ends(person, dog), goal)
   found = walk_eased_whole(person, dog, scene, bracket)
   pairing = with_sure_spot(person, dog, scene, bracket, precision, found)
     else walk_eased_whole(person, dog, scene, bracket.finest(scene))
-  Bounds { low: bracket.low, high: pairing.leash() + scene.padding(), pairing }
+  Bounds { low: bracket.low, high: padding.upper_bound(scene, pairing.leash()), pairing }
 }
 
 // Like `bounds`, for a scene in which any part of the dog's path will do. The part is chosen from
@@ -115,8 +114,7 @@ pub fn part_bounds(person: [Point], dog: [Point], scene: Scene, precision: F64) 
     return Bounds { low: 0.0, high: 0.0, pairing: in_step(person, dog) }
   }
 
-  // Choosing the part pads the leash once more.
-  goal = precision - 0.75 * scene.rounding()
+  goal = padding.goal(scene, precision)
   bracket = narrow_bracket(scene, gap_to_reach_ends(scene), goal)
   too_short = bracket.too_short(scene)
   chosen = walk_part(person, dog, scene, bracket.enough, bracket.reached)
@@ -126,7 +124,7 @@ pub fn part_bounds(person: [Point], dog: [Point], scene: Scene, precision: F64) 
     else => walk_loosened_part(person, dog, scene, bracket.finest(scene))
   }
 
-  Bounds { low: bracket.low, high: pairing.leash() + scene.padding(), pairing }
+  Bounds { low: bracket.low, high: padding.upper_bound(scene, pairing.leash()), pairing }
 }
 
 // `low` is 0, or what the ends alone need less the padding, or a leash that no way gets through
@@ -177,11 +175,11 @@ data Bracket { low: F64, enough: F64, reached: Reach }
 
 // Returns a leash that's within the precision of the distance, but still too short once a search
 // has added its padding.
-fn Bracket.too_short(self, scene: Scene) -> F64 { @low - 2.0 * scene.padding() }
+fn Bracket.too_short(self, scene: Scene) -> F64 { padding.too_short(scene, @low) }
 
 // Returns a bracket that's narrower than the rounding, so only the best ways get through.
 fn Bracket.finest(self, scene: Scene) -> Bracket {
-  goal = scene.padding() / 4.0
+  goal = padding.finest_goal(scene)
 
   // A coarse precision can leave `enough` far too long, or infinite, so that starts from below.
   if @enough > 2.0 * @low { narrow_bracket(scene, @low, goal) } else { halved(scene, self, goal) }
@@ -218,7 +216,7 @@ fn first_bracket(scene: Scene, at_ends: F64, goal: F64) -> Bracket {
   // On paths with no stray point, a few doublings get as far as the guess does.
   guess = gap_at_stray_point(scene)
   stray = if guess > 8.0 * max(at_ends, goal) { guess } else { 0.0 }
-  var low = max(at_ends - scene.padding(), 0.0), leash = at_ends
+  var low = max(padding.lower_bound(scene, at_ends), 0.0), leash = at_ends
   for _ in 0..max_tries {
     if reach.explore(scene, leash) is some(reached) {
       return Bracket { low, enough: leash, reached }
@@ -331,14 +329,11 @@ fn with_sure_spot(
     none => found
   }
 
-  shorter = just_short_of(scene, improved)
+  shorter = padding.just_short_of(scene, improved.leash())
   if reach.explore(scene, shorter) is not none { return none }
 
-  eased(person, dog, scene, shorter - 2.0 * scene.padding(), improved)
+  eased(person, dog, scene, padding.too_short(scene, shorter), improved)
 }
-
-// Returns a leash that's too short for this pairing, even once a search has added its padding.
-fn just_short_of(scene: Scene, found: Pairing) -> F64 { found.leash() - 3.0 * scene.padding() }
 
 // Returns the leash that the piece of the pairing around the spot needs, if it's less than it has.
 fn leash_around_spot(
@@ -354,9 +349,10 @@ fn leash_around_spot(
     cut(scene.dog, place_of(dog, from.dog), place_of(dog, to.dog)),
   )
 
-  shorter = just_short_of(scene, found)
+  shorter = padding.just_short_of(scene, found.leash())
   reached = try reach.explore(piece, shorter)
-  Bracket { low: bracket.low, enough: shorter, reached }.finest(piece).enough + scene.padding()
+  finest = Bracket { low: bracket.low, enough: shorter, reached }.finest(piece)
+  padding.as_searched(scene, finest.enough)
 }
 
 // Returns the nearest slack pair on each side of the spot at which both walkers are a leash's

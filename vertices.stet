@@ -65,7 +65,7 @@ pub fn pair_part_within(person: [Point], dog: [Point], scene: Scene, leash: F64)
 // Rounding can part two leashes that are really equal, so the shortest is padded to take in both.
 fn with_padding(scene: Scene, squared_leash: i128) -> i128 {
   steps = i128(F64(squared_leash).sqrt().to_int() else panic("a scene's lengths are at most 2"))
-  padding = i128(to_steps(scene.padded(0.0)))
+  padding = i128(to_steps(scene.scaled_padding()))
   squared_leash + padding * (2 * steps + padding)
 }
 

@@ -9,6 +9,7 @@ import ./pairing {
   Length, Pair, Pairing, Point, Position, at_vertex, dog_end, dog_start, pair_of, pairing_of,
 }
 import ./route_part { along, remaining }
+import ./space/padding
 import ./space/scene { Scene }
 
 // `chosen` is the pairing for a part that fits the leash. So is the result.
@@ -162,5 +163,5 @@ fn vertex_pair(recording: [Point], route: [Point], person: Size, dog: Size) -> P
 }
 
 fn fit(scene: Scene, pairs: [Pair], leash: F64) -> Bool {
-  pairs.all(pair => pair.gap <= leash + scene.padding())
+  pairs.all(pair => pair.gap <= padding.as_searched(scene, leash))
 }

@@ -1,5 +1,6 @@
 // Chooses among the parts of the dog's path that fit a leash, and finds a way for the one chosen.
 
+import ./padding
 import ./reach { Reach, Row }
 import ./scene { Scene, Vector }
 import ./segment { Place, mirrored, segment_at, segment_count }
@@ -17,9 +18,9 @@ pub fn choose(scene: Scene, leash: F64, reached: Reach) -> Way {
   backward = scene.reversed(dog_size: end.segment + 2)
   from = mirrored(backward.dog, end)
 
-  // The end may be at the very limit of the leash, and the way back rounds differently. So that's
-  // padded a second time.
-  reached_back = reach.explore_from(backward, leash + scene.padding(), from)
+  // The end may be at the very limit of the first search's leash, and going back rounds
+  // differently.
+  reached_back = reach.explore_from(backward, padding.as_searched(scene, leash), from)
     else panic("an end that was reached has a start")
 
   // The end itself comes first if it's a start too, so that a part of one place has no length.

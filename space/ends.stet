@@ -27,7 +27,7 @@ pub fn loosened_start(scene: Scene, leash: F64, start: Place, points: [Vector]) 
 // Moves the dog on until the leash reaches a point, unless it would get further from it first.
 fn drawn_on(scene: Scene, leash: F64, from: Place, point: Vector) -> Place? {
   squared_leash = scene.scaled(leash) * scene.scaled(leash)
-  widest = (point - point_at(scene.dog, from)).length() + scene.padded(0.0)
+  widest = (point - point_at(scene.dog, from)).length() + scene.scaled_padding()
   for segment in from.segment..segment_count(scene.dog) {
     run = segment_at(scene.dog, segment)
     earliest = if segment == from.segment { from.fraction } else { 0.0 }

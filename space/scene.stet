@@ -4,18 +4,12 @@
 import vectors { Vec3, vec3 }
 import ../pairing { Point, offset }
 import ./boxes { Boxes }
+import ./padding { padding_share, rounding_share }
 
 pub type Vector = Vec3<F64>
 
 // No two points in a scene are this far apart.
 const longest_leash = 2.0
-
-// The rounding that callers are told to expect, as a share of the scene's extent.
-const promised_rounding = 1e-13
-
-// A search adds this share of the extent to its leash, so that rounding can't make it refuse one
-// that works. Its errors come to about 30 epsilons. Twice the padding is well within the promise.
-const padding_share = 64.0 * F64.epsilon()
 
 // Says how much of its path the dog has to walk. The person always walks all of theirs.
 pub type Scope = whole_path | any_part
@@ -78,7 +72,7 @@ fn scaled(path: [Point], origin: Point, exponent: Int) -> List<Vector> {
 
 // Converts a caller's leash to the one to search with, in the scene's units.
 pub fn Scene.padded(self, leash: F64) -> F64 {
-  min(@scaled(leash) + padding_share * @extent, longest_leash)
+  min(@scaled(leash) + @scaled_padding(), longest_leash)
 }
 
 pub fn Scene.squared_padded(self, leash: F64) -> F64 { @padded(leash) * @padded(leash) }
@@ -87,13 +81,16 @@ pub fn Scene.squared_padded(self, leash: F64) -> F64 { @padded(leash) * @padded(
 // scene's units.
 pub fn Scene.first_nearest(self, distances: [F64]) -> Size {
   least = distances.min() else panic("some part fits")
-  distances.find_where(distance => distance <= least + padding_share * @extent)
+  distances.find_where(distance => distance <= least + @scaled_padding())
     else panic("the least is one of them")
 }
 
 pub fn Scene.scaled(self, length: F64) -> F64 { length.ldexp(-@exponent) }
 pub fn Scene.unscaled(self, length: F64) -> F64 { length.ldexp(@exponent) }
 
+// padding.stet says what the padding is for, and how much of the rounding it takes up.
+pub fn Scene.scaled_padding(self) -> F64 { padding_share * @extent }
+
 // These two are in the caller's units.
-pub fn Scene.padding(self) -> F64 { @unscaled(padding_share * @extent) }
-pub fn Scene.rounding(self) -> F64 { @unscaled(promised_rounding * @extent) }
+pub fn Scene.padding(self) -> F64 { @unscaled(@scaled_padding()) }
+pub fn Scene.rounding(self) -> F64 { @unscaled(rounding_share * @extent) }
