@@ -7,6 +7,7 @@
 pub module
 
 import ./continuous
+import ./continuous/brackets
 import ./grid/fits { no_part_fits }
 import ./grid/parts as grid_parts
 import ./grid/point as grid_point
@@ -87,7 +88,7 @@ pub fn distance(person: [Point], dog: [Point], precision: F64) -> Bounds fails I
   claim if succeeds { result.high - result.low <= precision }
   claim if succeeds { 0.0 <= result.low <= result.pairing.leash() <= result.high }
   claim if succeeds {
-    continuous.is_ruled_out(Scene(person, dog), continuous.gap_at_ends(person, dog), result.low)
+    brackets.is_ruled_out(Scene(person, dog), brackets.gap_at_ends(person, dog), result.low)
   }
 
   claim if fails :bad_precision(finest) { identical(finest, rounding(person, dog)) }
@@ -236,7 +237,7 @@ pub fn part_distance(recording: [Point], route: [Point], precision: F64) -> Part
 
   claim if succeeds {
     parts = Scene(recording, route).for_any_part()
-    continuous.is_ruled_out(parts, continuous.gap_to_reach_ends(parts), result.low)
+    brackets.is_ruled_out(parts, brackets.gap_to_reach_ends(parts), result.low)
   }
 
   claim if fails :bad_precision(finest) { identical(finest, rounding(recording, route)) }

@@ -5,7 +5,7 @@ import ./grid/fits { no_part_fits }
 import ./grid/parts
 import ./grid/point { GridPoint, exact_gap }
 import ./grid/table { GridPairing }
-import ./pairing { Pair, Pairing, Point, at_vertex, pair_of, pairing_of }
+import ./pairing { Pairing, Point, at_vertex, pair_of, pairing_of }
 import ./space/scene { Scene, Vector }
 
 // A scene's coordinates are within ±1, and 2^59 is the largest power of two that's a Coordinate.
