@@ -1,11 +1,14 @@
-// The continuous mode, in which the two may be anywhere along their segments.
+// The continuous mode, in which the two may be anywhere along their segments. The scene's scope
+// says whether the dog has to walk its whole path, or any part will do.
+//
+// A verdict takes one search of the map, and walks the way that it finds. Bounds take a bracket
+// around the distance, and then a pairing whose spot is a real bottleneck.
 
-import ./continuous/brackets { gap_at_ends, gap_to_reach_ends, is_ruled_out, narrow_bracket }
-import ./continuous/spot {
-  eased, may_be_held_by_an_end, walk_eased_whole, walk_loosened_part, with_sure_spot,
-}
-import ./continuous/walking { in_step, walk, walk_part, walk_whole }
+import ./continuous/brackets { gap_for_ends, is_ruled_out, narrow_bracket }
+import ./continuous/spot
+import ./continuous/walking { in_step, is_sound_in_scope, walk }
 import ./pairing { Pairing, Point, Position, at_vertex, dog_end, dog_start, pair_of }
+import ./space/choice
 import ./space/map { is_blocked }
 import ./space/padding
 import ./space/reach
@@ -19,20 +22,8 @@ pub data Bounds { low: F64, high: F64, pairing: Pairing }
 
 pub fn pair_within(person: [Point], dog: [Point], scene: Scene, leash: F64) -> Pairing? {
   proved require scene.has_sizes(person.size, dog.size)
-  claim if result is some(found) { found.is_sound(person, dog) } else { is_blocked(scene, leash) }
-  claim if person == dog { result is some(found) and found.is_in_step() }
-
-  if person == dog { return in_step(person, dog) }
-
-  reached = try reach.explore(scene, leash)
-  walk_whole(person, dog, scene, reached)
-}
-
-// Like `pair_within`, for a scene in which any part of the dog's path will do.
-pub fn pair_part_within(person: [Point], dog: [Point], scene: Scene, leash: F64) -> Pairing? {
-  proved require scene.has_sizes(person.size, dog.size)
   claim if result is some(found) {
-    found.is_sound_for_part(person, dog)
+    is_sound_in_scope(person, dog, scene, found)
   } else {
     is_blocked(scene, leash)
   }
@@ -41,7 +32,8 @@ pub fn pair_part_within(person: [Point], dog: [Point], scene: Scene, leash: F64)
 
   if person == dog { return in_step(person, dog) }
 
-  walk_part(person, dog, scene, leash, try reach.explore(scene, leash))
+  reached = try reach.explore(scene, leash)
+  walk(person, dog, scene, choice.way_through(scene, leash, reached))
 }
 
 // Like `pair_within`, for the one part of the dog's path that leads from `start` to `end`.
@@ -74,46 +66,19 @@ pub fn pair_between(
   walk(person, dog, scene, ways.trace(scene, reached, from, to))
 }
 
-// The precision has to be no finer than the scene's rounding.
+// The precision has to be no finer than the scene's rounding. A part is chosen from those that fit
+// a leash that's no shorter than its pairing's, so it's also the choice for that.
 pub fn bounds(person: [Point], dog: [Point], scene: Scene, precision: F64) -> Bounds {
   proved require scene.has_sizes(person.size, dog.size)
-  claim result.pairing.is_sound(person, dog)
-    and is_ruled_out(scene, gap_at_ends(person, dog), result.low)
+  claim is_sound_in_scope(person, dog, scene, result.pairing)
+    and is_ruled_out(scene, gap_for_ends(person, dog, scene), result.low)
   claim if person == dog { result.pairing.is_in_step() }
 
   if person == dog {
     return Bounds { low: 0.0, high: 0.0, pairing: in_step(person, dog) }
   }
 
-  goal = padding.goal(scene, precision)
-  bracket = narrow_bracket(scene, gap_at_ends(person, dog), goal)
-  found = walk_eased_whole(person, dog, scene, bracket)
-  pairing = with_sure_spot(person, dog, scene, bracket, precision, found)
-    else walk_eased_whole(person, dog, scene, bracket.finest(scene))
-  Bounds { low: bracket.low, high: padding.upper_bound(scene, pairing.leash()), pairing }
-}
-
-// Like `bounds`, for a scene in which any part of the dog's path will do. The part is chosen from
-// those that fit a leash that's no shorter than its pairing's, so it's also the choice for that.
-pub fn part_bounds(person: [Point], dog: [Point], scene: Scene, precision: F64) -> Bounds {
-  proved require scene.has_sizes(person.size, dog.size)
-  claim result.pairing.is_sound_for_part(person, dog)
-    and is_ruled_out(scene, gap_to_reach_ends(scene), result.low)
-  claim if person == dog { result.pairing.is_in_step() }
-
-  if person == dog {
-    return Bounds { low: 0.0, high: 0.0, pairing: in_step(person, dog) }
-  }
-
-  goal = padding.goal(scene, precision)
-  bracket = narrow_bracket(scene, gap_to_reach_ends(scene), goal)
-  too_short = bracket.too_short(scene)
-  chosen = walk_part(person, dog, scene, bracket.enough, bracket.reached)
-  found = eased(person, dog, scene, too_short, chosen)
-  pairing = match take with_sure_spot(person, dog, scene, bracket, precision, found) {
-    some(sure) if not may_be_held_by_an_end(sure, too_short) => sure
-    else => walk_loosened_part(person, dog, scene, bracket.finest(scene))
-  }
-
+  bracket = narrow_bracket(scene, gap_for_ends(person, dog, scene), padding.goal(scene, precision))
+  pairing = spot.pairing_for(person, dog, scene, bracket, precision)
   Bounds { low: bracket.low, high: padding.upper_bound(scene, pairing.leash()), pairing }
 }

@@ -198,7 +198,7 @@ pub fn part_within(recording: [Point], route: [Point], leash: F64, margin: F64 =
   scene = checked_scene(recording, route).for_any_part()
   check_leash(leash)
   check_margin(margin)
-  chosen = try continuous.pair_part_within(recording, route, scene, leash)
+  chosen = try continuous.pair_within(recording, route, scene, leash)
   found = widened(recording, route, scene, leash, margin, chosen)
   part_of(route, respecting(found, leash + scene.rounding()))
 }
@@ -245,7 +245,7 @@ pub fn part_distance(recording: [Point], route: [Point], precision: F64) -> Part
 
   scene = checked_scene(recording, route).for_any_part()
   check_precision(scene, precision)
-  bounds = as_tight_as(continuous.part_bounds(recording, route, scene, precision), precision)
+  bounds = as_tight_as(continuous.bounds(recording, route, scene, precision), precision)
   PartBounds { low: bounds.low, high: bounds.high, part: part_of(route, bounds.pairing) }
 }
 

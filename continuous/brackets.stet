@@ -32,6 +32,14 @@ pub spec fn is_ruled_out(scene: Scene, at_ends: F64, low: F64) -> Bool {
   low == 0.0 or identical(low, at_ends - scene.padding()) or is_blocked(scene, low)
 }
 
+// Returns the leash that the ends alone need, which is where the search for a bracket starts.
+pub fn gap_for_ends(person: [Point], dog: [Point], scene: Scene) -> F64 {
+  match scene.scope {
+    :whole_path => gap_at_ends(person, dog)
+    :any_part => gap_to_reach_ends(scene)
+  }
+}
+
 // Every pairing needs this much, since it has both beginnings and both ends.
 pub fn gap_at_ends(person: [Point], dog: [Point]) -> F64 {
   claim every pairing: Pairing {

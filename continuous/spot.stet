@@ -1,4 +1,16 @@
-// Mends a pairing, so that its tautest spot is a real bottleneck.
+// Finds the pairing that comes with bounds. The rule is that its spot is a real bottleneck.
+//
+// `best_pairing` keeps that rule for any paths, in three steps that it needs all of:
+//  1. It takes a way from the finest bracket, which only the best ways get through.
+//  2. For a part, `loosened` takes the strain off the start and the end.
+//  3. `eased` goes around each place that's taut for no good reason.
+//
+// But the finest bracket takes many searches. So `quick_pairing` is tried first, just to save time:
+//  1. `first_pairing` takes a way from the bracket that's at hand, and eases it.
+//  2. `with_sure_spot` gives up if a better way may have its spot elsewhere. Before it does, it
+//     tightens the piece around the spot to `leash_around_spot`, which may make this a best way.
+//  3. For a part, it gives up if the spot `may_be_held_by_an_end`.
+// The rule needs it to give up in both those cases. Giving up in others would only cost time.
 
 import ../pairing { Pair, Pairing, Point, Position, dog_end, dog_start, offset }
 import ../space/choice
@@ -8,21 +20,59 @@ import ../space/reach
 import ../space/scene { Scene, Vector }
 import ../space/segment { cut, place_of }
 import ../space/shortcuts
-import ../space/ways
+import ../space/ways { Way }
 import ./brackets { Bracket }
-import ./walking { walk, walk_whole }
+import ./walking { is_sound_in_scope, walk }
 
-pub fn walk_eased_whole(person: [Point], dog: [Point], scene: Scene, bracket: Bracket) -> Pairing {
+pub fn pairing_for(
+  person: [Point],
+  dog: [Point],
+  scene: Scene,
+  bracket: Bracket,
+  precision: F64,
+) -> Pairing {
   proved require scene.has_sizes(person.size, dog.size)
-  claim result.is_sound(person, dog)
+  claim is_sound_in_scope(person, dog, scene, result)
 
-  found = walk_whole(person, dog, scene, bracket.reached)
-  eased(person, dog, scene, bracket.too_short(scene), found)
+  quick_pairing(person, dog, scene, bracket, precision)
+    else best_pairing(person, dog, scene, bracket.finest(scene))
+}
+
+fn best_pairing(person: [Point], dog: [Point], scene: Scene, finest: Bracket) -> Pairing {
+  proved require scene.has_sizes(person.size, dog.size)
+  claim is_sound_in_scope(person, dog, scene, result)
+
+  too_short = finest.too_short(scene)
+  way = choice.way_through(scene, finest.enough, finest.reached)
+  var found = walk(person, dog, scene, way)
+  if scene.scope is :any_part {
+    found = walk(person, dog, scene, loosened(scene, too_short, way, found))
+  }
+
+  eased(person, dog, scene, too_short, found)
+}
+
+// Takes the strain off a part's start and end, given the pairing that its way makes. They move by
+// so little that they're still the rules' choice, up to rounding.
+fn loosened(scene: Scene, too_short: F64, take way: Way, tight: Pairing) -> Way {
+  claim result.goes_forward(scene)
+
+  start = ends.loosened_start(scene, too_short, way.start, passed(scene, tight, dog_start(tight)))
+  end = ends.loosened_end(scene, too_short, way.end, passed(scene, tight, dog_end(tight)))
+  var dog_segments = take way.dog_segments
+  dog_segments[dog_segments.size - 1] = end.segment
+  ways.pieced_together(scene, start, end, dog_segments)
+}
+
+// Returns the person's vertices at which the dog is at one position.
+fn passed(scene: Scene, found: Pairing, dog: Position) -> List<Vector> {
+  waiting = found.pairs.filter(pair => pair.dog == dog and pair.person.fraction == 0.0)
+  waiting.map(pair => scene.person[pair.person.vertex])
 }
 
 // Returns a pairing with the same start and end that's tautest at a real bottleneck, which is a
 // place that the leash `too_short` has no way around.
-pub fn eased(
+fn eased(
   person: [Point],
   dog: [Point],
   scene: Scene,
@@ -62,11 +112,39 @@ fn has_several_taut(found: Pairing, too_short: F64) -> Bool {
   found.pairs.count(pair => pair.gap > too_short) > 1
 }
 
+// Returns none if its spot is in doubt.
+fn quick_pairing(
+  person: [Point],
+  dog: [Point],
+  scene: Scene,
+  bracket: Bracket,
+  precision: F64,
+) -> Pairing? {
+  proved require scene.has_sizes(person.size, dog.size)
+  claim if result is some(found) { is_sound_in_scope(person, dog, scene, found) }
+
+  first = first_pairing(person, dog, scene, bracket)
+  sure = try with_sure_spot(person, dog, scene, bracket, precision, first)
+  if scene.scope is :any_part and may_be_held_by_an_end(sure, bracket.too_short(scene)) {
+    return none
+  }
+
+  sure
+}
+
+fn first_pairing(person: [Point], dog: [Point], scene: Scene, bracket: Bracket) -> Pairing {
+  proved require scene.has_sizes(person.size, dog.size)
+  claim is_sound_in_scope(person, dog, scene, result)
+
+  found = walk(person, dog, scene, choice.way_through(scene, bracket.enough, bracket.reached))
+  eased(person, dog, scene, bracket.too_short(scene), found)
+}
+
 // Takes an eased pairing, and returns none if a better way of walking may have its spot elsewhere.
 //
 // A bottleneck that every way has to pass is taut in this one too. So the spot is sure if nothing
 // else is taut, or if this is a best way.
-pub fn with_sure_spot(
+fn with_sure_spot(
   person: [Point],
   dog: [Point],
   scene: Scene,
@@ -93,6 +171,7 @@ pub fn with_sure_spot(
     none => found
   }
 
+  // It's a best way if no search gets through on less.
   shorter = padding.just_short_of(scene, improved.leash())
   if reach.explore(scene, shorter) is not none { return none }
 
@@ -143,39 +222,9 @@ fn apart(a: Position, b: Position) -> F64 {
 }
 
 // The leash is tautest while the dog waits at its start or end, and nearly as taut somewhere else.
-pub fn may_be_held_by_an_end(found: Pairing, too_short: F64) -> Bool {
+fn may_be_held_by_an_end(found: Pairing, too_short: F64) -> Bool {
   spot = found.tautest
   is_waiting = (spot.dog == dog_start(found) and spot != found.pairs[0])
     or (spot.dog == dog_end(found) and spot != found.pairs[found.pairs.size - 1])
   is_waiting and found.pairs.any(pair => pair.gap > too_short and pair.dog != spot.dog)
-}
-
-// Chooses the part for the finest bracket, and then takes the strain off its start and end. They
-// move by so little that they're still the rules' choice, up to rounding.
-pub fn walk_loosened_part(
-  person: [Point],
-  dog: [Point],
-  scene: Scene,
-  bracket: Bracket,
-) -> Pairing {
-  proved require scene.has_sizes(person.size, dog.size)
-  claim result.is_sound_for_part(person, dog)
-
-  too_short = bracket.too_short(scene)
-  chosen = choice.choose(scene, bracket.enough, bracket.reached)
-  tight = walk(person, dog, scene, chosen)
-
-  start =
-    ends.loosened_start(scene, too_short, chosen.start, passed(scene, tight, dog_start(tight)))
-  end = ends.loosened_end(scene, too_short, chosen.end, passed(scene, tight, dog_end(tight)))
-  var dog_segments = chosen.dog_segments
-  dog_segments[dog_segments.size - 1] = end.segment
-  found = walk(person, dog, scene, ways.pieced_together(scene, start, end, dog_segments))
-  eased(person, dog, scene, too_short, found)
-}
-
-// Returns the person's vertices at which the dog is at one position.
-fn passed(scene: Scene, found: Pairing, dog: Position) -> List<Vector> {
-  waiting = found.pairs.filter(pair => pair.dog == dog and pair.person.fraction == 0.0)
-  waiting.map(pair => scene.person[pair.person.vertex])
 }

@@ -2,7 +2,6 @@ import random
 import ../route_part { part_of }
 import ../tests/helpers { expect_sound_part, noisy, road_and_route }
 import ./brackets { narrow_bracket }
-import ./walking { walk_part }
 
 // Otherwise the call would be right, but would take as long as at the finest precision.
 test "one wide detour doesn't leave the spot in doubt" {
@@ -18,16 +17,9 @@ test "one wide detour doesn't leave the spot in doubt" {
   scene = if each(true, false) { Scene(person, dog) } else { Scene(person, dog).for_any_part() }
   for precision in [10.0, 1.0] {
     bracket = narrow_bracket(scene, 0.0, precision)
-    walked = if scene.scope is :whole_path {
-      walk_whole(person, dog, scene, bracket.reached)
-    } else {
-      walk_part(person, dog, scene, bracket.enough, bracket.reached)
-    }
-
-    found = eased(person, dog, scene, bracket.too_short(scene), walked)
-    sure = with_sure_spot(person, dog, scene, bracket, precision, found) else panic("it's in doubt")
+    sure = quick_pairing(person, dog, scene, bracket, precision) else panic("it's in doubt")
     expect_sound_part(person, dog, part_of(dog, sure))
-    if has_several_taut(found, bracket.too_short(scene)) {
+    if has_several_taut(first_pairing(person, dog, scene, bracket), bracket.too_short(scene)) {
       expect reach.explore(scene, sure.leash() - 2.0 * scene.rounding()) is none
     }
   }

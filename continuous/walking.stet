@@ -4,12 +4,18 @@ import ../pairing {
   Fraction, Pair, Pairing, Point, are_measured, at_vertex, goes_forward, on_segment, pair_of,
   pairing_of,
 }
-import ../space/choice
-import ../space/reach { Reach }
 import ../space/scene { Scene }
-import ../space/segment { beginning, end_of, position_of, segment_at, segment_count }
+import ../space/segment { position_of, segment_at, segment_count }
 import ../space/stops
 import ../space/ways { Way }
+
+// The pairing keeps every rule, and covers as much of the dog's path as the scene asks for.
+pub spec fn is_sound_in_scope(person: [Point], dog: [Point], scene: Scene, found: Pairing) -> Bool {
+  match scene.scope {
+    :whole_path => found.is_sound(person, dog)
+    :any_part => found.is_sound_for_part(person, dog)
+  }
+}
 
 // Pairs two equal paths point by point. A search goes by distances, so it can't tell a repeated
 // point from its twin, and could let one walker get ahead there.
@@ -17,26 +23,6 @@ pub fn in_step(person: [Point], dog: [Point]) -> Pairing {
   pairing_of(List.filled_by(person.size, k => {
     pair_of(person, dog, at_vertex(person, k), at_vertex(dog, k))
   }))
-}
-
-pub fn walk_whole(person: [Point], dog: [Point], scene: Scene, reached: Reach) -> Pairing {
-  proved require scene.has_sizes(person.size, dog.size)
-  claim result.is_sound(person, dog)
-
-  walk(person, dog, scene, ways.trace(scene, reached, beginning, end_of(scene.dog)))
-}
-
-pub fn walk_part(
-  person: [Point],
-  dog: [Point],
-  scene: Scene,
-  leash: F64,
-  reached: Reach,
-) -> Pairing {
-  proved require scene.has_sizes(person.size, dog.size)
-  claim result.is_sound_for_part(person, dog)
-
-  walk(person, dog, scene, choice.choose(scene, leash, reached))
 }
 
 // Turns a way into a pairing, with a pair for each vertex that's passed. The walkers take turns to

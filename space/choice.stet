@@ -1,14 +1,28 @@
-// Chooses among the parts of the dog's path that fit a leash, and finds a way for the one chosen.
+// Chooses a way from what a search reached. If any part of the dog's path will do, that means
+// choosing among the parts that fit the leash.
 
 import ./padding
 import ./reach { Reach, Row }
 import ./scene { Scene, Vector }
-import ./segment { Place, mirrored, segment_at, segment_count }
+import ./segment { Place, beginning, end_of, mirrored, segment_at, segment_count }
 import ./ways { Way }
 
-// `reached` is from a search for any part, with this leash. Its last row has every end. The starts
-// that go with one of those are found by walking both paths backward from it.
-pub fn choose(scene: Scene, leash: F64, reached: Reach) -> Way {
+// `reached` is from a search of this scene, with this leash.
+pub fn way_through(scene: Scene, leash: F64, reached: Reach) -> Way {
+  claim result.goes_forward(scene)
+  claim if scene.scope is :whole_path {
+    identical((result.start, result.end), (beginning, end_of(scene.dog)))
+  }
+
+  match scene.scope {
+    :whole_path => ways.trace(scene, reached, beginning, end_of(scene.dog))
+    :any_part => choose_part(scene, leash, reached)
+  }
+}
+
+// The search's last row has every end. The starts that go with one of those are found by walking
+// both paths backward from it.
+fn choose_part(scene: Scene, leash: F64, reached: Reach) -> Way {
   claim result.goes_forward(scene)
 
   end = nearest(scene, closest_places(scene, reached.last))

@@ -24,7 +24,7 @@ pub type Scene {
 }
 
 pub fn Scene.new(person: [Point], dog: [Point]) -> Scene {
-  claim result.has_sizes(person.size, dog.size)
+  claim result.has_sizes(person.size, dog.size) and result.scope is :whole_path
   claim if identical(person, dog) { identical(result.person, result.dog) }
 
   origin = person[0]
