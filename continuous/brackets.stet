@@ -11,6 +11,10 @@ import ../space/segment { segment_at, segment_count, squared_distance_to }
 // many doublings to get from the one to the other, or this many halvings to get back.
 const max_tries = 64
 
+// A stray point has to need this many times the leash that the doubling starts from. A wrong guess
+// wastes two searches, and three doublings get this far anyway, so ordinary paths go without.
+const worth_a_guess = 8.0
+
 // The distance is at least `low`, and the search got through with the leash `enough`.
 pub data Bracket { low: F64, enough: F64, reached: Reach }
 
@@ -81,32 +85,30 @@ fn halved(scene: Scene, take bracket: Bracket, goal: F64) -> Bracket {
   bracket
 }
 
-// Doubles the leash that the ends need until it's enough. A long leash reaches more of the map, so
-// it's cheaper to come up from below. It skips to just short of what a stray point needs, and then
-// tries that, which usually leaves nothing to halve.
+// Tries what the ends need and any guesses, and then doubles the leash until it's enough. A long
+// leash reaches more of the map, so it's cheaper to come up from below.
 fn first_bracket(scene: Scene, at_ends: F64, goal: F64) -> Bracket {
   claim is_ruled_out(scene, at_ends, result.low)
 
-  // On paths with no stray point, a few doublings get as far as the guess does.
-  guess = gap_at_stray_point(scene)
-  stray = if guess > 8.0 * max(at_ends, goal) { guess } else { 0.0 }
-  var low = max(padding.lower_bound(scene, at_ends), 0.0), leash = at_ends
-  for _ in 0..max_tries {
+  first_tries = [at_ends] + stray_point_guesses(scene, at_ends, goal)
+  var low = max(padding.lower_bound(scene, at_ends), 0.0)
+  for attempt in 0..max_tries {
+    leash = first_tries.get(attempt) else max(2.0 * low, goal)
     if reach.explore(scene, leash) is some(reached) {
       return Bracket { low, enough: leash, reached }
     }
 
     low = leash
-    leash = if low < stray - goal {
-      stray - goal / 2.0
-    } else if low < stray {
-      stray
-    } else {
-      max(2.0 * low, goal)
-    }
   }
 
   panic("a leash that spans both paths is enough")
+}
+
+// Returns a leash that's just short of what a stray point needs, and then that leash itself. This
+// only saves time: it skips the doublings in between, and usually leaves nothing to halve.
+fn stray_point_guesses(scene: Scene, at_ends: F64, goal: F64) -> List<F64> {
+  stray = gap_at_stray_point(scene)
+  if stray > worth_a_guess * max(at_ends, goal) { [stray - goal / 2.0, stray] } else { [] }
 }
 
 // Returns what a stray point needs just to reach the other path, which is often the distance. A
