@@ -1,6 +1,6 @@
 // Finds the pairing that comes with bounds. The rule is that its spot is a real bottleneck.
 //
-// `best_pairing` keeps that rule for any paths, in three steps that it needs all of:
+// `best_pairing` keeps that rule by itself, and needs all three of its steps to do so:
 //  1. It takes a way from the finest bracket, which only the best ways get through.
 //  2. For a part, `loosened` takes the strain off the start and the end.
 //  3. `eased` goes around each place that's taut for no good reason.
@@ -23,6 +23,11 @@ import ../space/shortcuts
 import ../space/ways { Way }
 import ./brackets { Bracket }
 import ./walking { is_sound_in_scope, walk }
+
+// The piece around the spot has to be small enough to fit in the pairing this many times. Narrowing
+// its bracket takes about as many searches as for the whole map, and they're wasted if the spot
+// stays in doubt. So it only pays for a small piece. The exact share is a rule of thumb.
+const fewest_pieces = 3
 
 pub fn pairing_for(
   person: [Point],
@@ -207,7 +212,8 @@ fn piece_around_spot(found: Pairing, too_short: F64) -> (Pair, Pair)? {
   first = pairs[..at].find_last_where(pair => is_clear_of(spot, too_short, pair)) else 0
   steps =
     pairs[at..].find_where(pair => is_clear_of(spot, too_short, pair)) else pairs.size - 1 - at
-  if at + steps - first > pairs.size / 3 { none } else { (pairs[first], pairs[at + steps]) }
+  is_small = at + steps - first <= pairs.size / fewest_pieces
+  if is_small { (pairs[first], pairs[at + steps]) } else { none }
 }
 
 fn is_clear_of(spot: Pair, too_short: F64, pair: Pair) -> Bool {

@@ -132,3 +132,9 @@ pub fn Segment.first_near(self, point: Vector, squared_leash: F64, from: F64) ->
   span = try @span_near(point, squared_leash)
   if from <= span.high { max(from, span.low) } else { none }
 }
+
+// Returns the last fraction that the leash reaches from a point, without going on past `until`.
+pub fn Segment.last_near(self, point: Vector, squared_leash: F64, until: F64) -> F64? {
+  span = try @span_near(point, squared_leash)
+  if span.low <= until { min(until, span.high) } else { none }
+}

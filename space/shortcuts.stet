@@ -12,6 +12,15 @@ import ./scene { Scene, Vector }
 import ./segment { Place, Segment, place_of, point_at, segment_count }
 import ./ways { Way }
 
+// A search for a way past a taut waypoint starts this many waypoints before it, which is enough to
+// get past a recording's jitter.
+const first_run_up = 8
+
+// If that fails, the next starts about this many times as far back. At a real bottleneck every try
+// fails, so this is large, to keep their number and their total cost down. Whatever these two are,
+// the last try starts as early as it can, so they don't decide whether a way is found.
+const run_up_growth = 16
+
 type Tension = slack | taut | tautest
 
 // Where the two are at one moment. A search may leave the way there or come back to it, if it's
@@ -62,7 +71,7 @@ fn bypass(scene: Scene, leash: F64, edit points: [Waypoint], earliest: Size, tau
   while from > earliest {
     decreases from
 
-    from = max(taut - 8 - 16 * (taut - from), earliest)
+    from = max(taut - first_run_up - run_up_growth * (taut - from), earliest)
     reached = reach.explore_until(scene, leash, from, points[from].dog, row => {
       back_at = points[row.vertex]
       row.vertex > taut and not back_at.is_taut() and row.has(back_at.dog)

@@ -83,8 +83,11 @@ pub fn places_between(
   places
 }
 
-// Takes the person back to the row's vertex from the next one, and the dog back with them. The dog
-// heads for the guide's segment, and `dog_lead` chooses among the few that are close enough.
+// Takes the person back to the row's vertex from the next one, and the dog back with them.
+//
+// The dog goes back a segment at a time. Any place that it finds on the way would be a right
+// answer, so only the last stop below is needed. The other two choose a place at which the leash is
+// slack.
 fn step_back(scene: Scene, squared_leash: F64, row: Row, from: Place, guide: Guide) -> Place {
   claim result.segment <= from.segment
 
@@ -98,23 +101,29 @@ fn step_back(scene: Scene, squared_leash: F64, row: Row, from: Place, guide: Gui
       span = run.span_near(walked.start, squared_leash) else panic("what's reached is in range")
       found = Place { segment: column, fraction: min(dog_limit, span.high) }
 
-      if column <= goal or guide.is_usual(run.squared_distance(walked.start)) {
-        // A tie goes to whoever didn't move last, which keeps two equal paths in step.
-        lead = dog_lead(scene, row.vertex, column)
-        if lead > 0.0 or (lead == 0.0 and column < from.segment) { break }
+      // By choice: the dog is beside the person, and going further back wouldn't be slacker.
+      is_beside = column <= goal or guide.is_usual(run.squared_distance(walked.start))
+      if is_beside and should_stay(scene, row.vertex, column, has_moved: column < from.segment) {
+        break
       }
     }
 
-    // Left to `dog_lead`, the dog could run on to the end of the leash. And a long leash may span
-    // all the rest of its path, which would be looked at in row after row.
+    // By choice: the dog has passed the guide's segment. Otherwise it could run on to the end of
+    // the leash, which may span all the rest of its path, and would be looked at in row after row.
     if found is not none and column < goal { break }
 
-    span = walked.span_near(run.start, squared_leash) else break
-    if span.low > person_limit { break }
-    person_limit = min(person_limit, span.high)
+    // Needed: for the dog to go back past this vertex, the person has to be within the leash of it,
+    // and no further on than they were for the last one.
+    person_limit = walked.last_near(run.start, squared_leash, person_limit) else break
   }
 
   found else panic("what's reached in one row was reached from the row before")
+}
+
+// A tie goes to whoever didn't move last, which keeps two equal paths in step.
+fn should_stay(scene: Scene, i: Size, j: Size, has_moved: Bool) -> Bool {
+  lead = dog_lead(scene, i, j)
+  lead > 0.0 or (lead == 0.0 and has_moved)
 }
 
 // Compares the two orders in which a vertex of each path can be passed. It's positive if the leash
