@@ -1,5 +1,5 @@
 // Matches recordings of 30,000 points or more to routes of 100,000. Each answer is known, and has
-// to come within the 10 seconds that the ticket allows. They all take well under one.
+// to come within 10 seconds. They all take well under one.
 import frechet { GridPoint, Part, Point }
 import ./helpers { confirm }
 

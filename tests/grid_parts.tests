@@ -2,7 +2,7 @@ import frechet { GridPair, GridPart, GridPoint }
 import random
 import ./grid_helpers { hops, path, plain_distance, plain_gap, wander, with_stops }
 
-// Measures every part, and ranks them in the ticket's words. Returns the squared distance, the
+// Measures every part, and ranks them by README.md's two rules. Returns the squared distance, the
 // start and the end.
 fn plain_choice(recording: [GridPoint], route: [GridPoint]) -> (i128, Int, Int) {
   if recording == route { return (0, 0, route.size - 1) }
