@@ -92,7 +92,10 @@ pub fn Row.next(self, scene: Scene, squared_leash: F64) -> Row {
   var person_low: F64? = none
 
   while column < segment_count(scene.dog) {
+    // The search only moves forward, through the columns and through this row's stretches.
     invariant row.vertex == @vertex + 1 and 0 <= column and 0 <= ahead <= @stretches.size
+
+    // So a stretch that it has left behind can't lead into any later column.
     invariant every k in 0..ahead { @stretches[k].last < column }
     invariant if is_complete { row.is_ordered() and row.ends_before(column) }
     invariant if is_complete { row.misses_nothing(scene, squared_leash, column) }
